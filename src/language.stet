@@ -1,0 +1,129 @@
+// What words mean to Dad, before he does any guessing.
+import unicode
+import ./house { Room, Thing }
+import ./line { Word }
+import ./orders { Order, Verb }
+
+// Words that make no difference to an instruction. One that could, such as "out", "from", "other"
+// or "under", mustn't be added, because Dad would then misinterpret a line that he heard whole.
+const fillers = """
+  a about again an and around at back can carefully could cup dad do does down downstairs for have
+  here i in inside into it just key lets make me my need now of ok okay on one passport please put
+  quick quickly right room round so some take that the then there this through to up upstairs want
+  well what will would yes you your youre
+  """
+
+const negatives = "dont not never"
+
+table usual_word(word: Str) -> Str {
+  "attic"               => "loft"
+  "basement"            => "cellar"
+  "hallway"             => "hall"
+  "living" or "sitting" => "lounge"
+  "office"              => "study"
+  "gray"                => "grey"
+  "large"               => "big"
+  "little"              => "small"
+  else                  => word
+}
+
+// Lines that mean "repeat" only when they're all that's said.
+const puzzled_noises: List<Text> = ["again", "come again", "what", "sorry", "eh"]
+
+// Drops capitals, apostrophes and the punctuation around a word.
+fn bare(word: Str) -> Text {
+  trimmed = unicode.trim_where(word, unicode.is_punctuation_or_symbol)
+  unicode.lower(trimmed).replace("'", "").replace("’", "")
+}
+
+// The words of a line that matter.
+pub data Gist {
+  keywords: List<Text> = [],  // verbs, rooms and the names of things
+  hints: List<Verb> = [],
+  is_negative: Bool = false,
+  strange_word: Text? = none,  // the first that Dad doesn't know
+}
+
+fn is_keyword(word: Str) -> Bool {
+  Verb.all.any(verb => verb.has_word(word))
+    or Room.from_name(word) is not none
+    or Thing.all.any(thing => thing.is_called(word))
+}
+
+pub fn gist_of(words: [Word]) -> Gist {
+  bare_words = words.map(word => bare(word)).filter(word => not word.is_empty())
+  if puzzled_noises.has(bare_words.filter(word => word != "dad").join(" ")) {
+    return Gist { keywords: ["repeat"] }
+  }
+
+  var gist = Gist {}
+  for word in bare_words { gist.add(usual_word(word)) }
+  gist
+}
+
+fn Gist.add(edit self, word: Str) {
+  if is_keyword(word) {
+    @keywords.push_unique(word)
+  } else if Verb.all.first_where(verb => verb.has_hint(word)) is some(verb) {
+    @hints.push_unique(verb)
+  } else if negatives.words().has(word) {
+    @is_negative = true
+  } else if not fillers.words().has(word) and @strange_word is none {
+    @strange_word = word
+  }
+}
+
+// Whether the word could be part of an instruction to do this.
+pub fn belongs_to(word: Str, order: Order) -> Bool {
+  order.verb().has_word(word)
+    or (order.room() is some(room) and room.name == word)
+    or (order.thing() is some(thing) and thing.is_called(word))
+}
+
+// Whether the order goes against none of the keywords.
+pub fn Gist.allows(self, order: Order) -> Bool { @keywords.all(word => belongs_to(word, order)) }
+
+pub fn Gist.has_verb(self, verb: Verb) -> Bool {
+  @hints.has(verb) or @keywords.any(word => verb.has_word(word))
+}
+
+pub fn Gist.has_room(self, room: Room) -> Bool { @keywords.has(room.name) }
+
+// Whether both words of the thing's name are there.
+pub fn Gist.names(self, thing: Thing) -> Bool {
+  @keywords.has(thing.adjective) and @keywords.has(thing.noun)
+}
+
+// Whether the words say to do this, with nothing against it and nothing to make up.
+pub fn Gist.states(self, order: Order) -> Bool {
+  if @is_negative or @strange_word is not none or not @allows(order) { return false }
+  if order is :go(room) {
+    @has_room(room) and (@has_verb(:go) or @hints.is_empty())  // A room's name is enough.
+  } else if order.thing() is some(thing) {
+    @has_verb(order.verb()) and @keywords.any(word => thing.is_called(word))
+  } else {
+    @has_verb(order.verb())
+  }
+}
+
+// The orders that the words could be stating. "Search the tin" means one in this room, if any is.
+fn Gist.readings(self, room: Room) -> List<Order> {
+  stated = orders.all.filter(order => @states(order))
+  at_hand = stated.filter(order => order.is_at_hand(room))
+  if at_hand.is_empty() { stated } else { at_hand }
+}
+
+// The order that the words give to someone in this room, if they give exactly one.
+pub fn Gist.plain_order(self, room: Room) -> Order? {
+  claim if result is some(order) { @states(order) }
+
+  // The words don't state anything else that he could do where he is.
+  claim if result is some(order) {
+    every other in orders.all {
+      if @states(other) and other.is_at_hand(room) { other == order }
+    }
+  }
+
+  [only] = @readings(room) else return none
+  only
+}

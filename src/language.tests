@@ -1,0 +1,74 @@
+import ./line
+
+fn meaning(text: Str, room: Room) -> Order? { gist_of(line.words_of(text)).plain_order(room) }
+
+test "every order is understood in every room" {
+  room = each(Room.all)
+  for order in orders.all { expect meaning(order.title(), room) == order }
+}
+
+test "an order can be put in many ways" {
+  text = each(
+    "Dad, could you please have a look in the BISCUIT tin?",
+    "go and open the biscuit tin",
+    "check the biscuit tin in the kitchen for your passport",
+    "What’s in the biscuit tin?",
+    "search search biscuit biscuit tin tin",
+    "try the biscuit tin again",
+  )
+
+  expect meaning(text, :kitchen) == :search(:biscuit_tin)
+}
+
+expect meaning("Head back up to the attic, love.", :hall) == :go(:loft)
+expect meaning("living room", :hall) == :go(:lounge)
+expect meaning("try the cellar", :hall) == :go(:cellar)
+expect meaning("You're breaking up, Dad", :loft) == :repeat
+expect meaning("Come again, Dad?", :loft) == :repeat
+expect meaning("what does the note say", :loft) == :read
+expect meaning("what do you see", :loft) == :look
+expect meaning("put the kettle on", :loft) == :tea
+expect meaning("hang on", :loft) == :wait
+expect meaning("where are you?", :loft) == :chat
+
+test "a line that isn't one clear instruction has no plain meaning" {
+  text = each(
+    "",
+    "search",
+    "search the tin",
+    "the biscuit tin",
+    "don't search the biscuit tin",
+    "do NOT go to the loft",
+    "search the coffee tin, not the biscuit tin",
+    "search the biscuit tin and the coffee jar",
+    "go to the loft and search the biscuit tin",
+    "search everything except the biscuit tin",
+    "look behind the biscuit tin",
+    "burn the biscuit tin",
+    "you can't search the biscuit tin",
+    "get out of the kitchen",
+    "leave the kitchen",
+    "are you in the loft?",
+    "I love the loft",
+    "no tea",
+    "go back",
+    "do it again",
+  )
+
+  expect meaning(text, :kitchen) is none
+}
+
+test "no word is in two classes, where one would hide the other" {
+  hints = Verb.all.flat_map(verb => verb.hints.words().list())
+  others = hints + negatives.words().list() + fillers.words().list()
+  for word in others {
+    expect not is_keyword(word) and others.count(other => other == word) == 1
+  }
+
+  for thing in Thing.all {
+    expect Room.all.all(room => not thing.is_called(room.name))
+    expect Verb.all.all(
+      verb => not verb.has_word(thing.adjective) and not verb.has_word(thing.noun)
+    )
+  }
+}
