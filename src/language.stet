@@ -73,6 +73,11 @@ fn Gist.add(edit self, word: Str) {
   }
 }
 
+// Reads these words as the rest of an instruction that began with `start`.
+pub fn Gist.after(self, start: Gist) -> Gist {
+  Gist { ..self, keywords: start.keywords + @keywords, hints: start.hints + @hints }
+}
+
 // Whether the word could be part of an instruction to do this.
 pub fn belongs_to(word: Str, order: Order) -> Bool {
   order.verb().has_word(word)

@@ -1,0 +1,180 @@
+// How Dad decides what to do. He's given only what he heard, and uses no random numbers.
+import ./house { Room, Thing }
+import ./language { Gist, gist_of }
+import ./line { Heard }
+import ./orders { Order, Verb }
+
+const max_topics = 3
+
+// All that Dad knows, apart from the layout of his own house.
+pub data Mind {
+  room: Room = :hall,
+  topics: List<Thing> = [],  // the things mentioned lately, newest first
+  last_verb: Verb? = none,   // what he did on the turn before
+  done: List<Order> = [],
+  unfinished: Gist? = none,  // half an instruction, which he has just asked about
+}
+
+pub type Choice =
+  | obey(Order)
+  | guess(Guess)
+  | refrain  // he heard "don't"
+  | ask(Question)
+
+pub type Question =
+  | strange_word(Text)
+  | muddle  // the words go against each other
+  | which(List<Order>)
+
+pub data Guess { order: Order, verb_from: Source, target_from: Source }
+
+// Where Dad gets part of an instruction from. He trusts the earlier ones more.
+pub type Source = heard | conversation | habit | nearby | retry | elsewhere
+
+pub fn Choice.order(self) -> Order? {
+  match self {
+    :obey(order) => order
+    :guess(guess) => guess.order
+    :refrain | :ask(_) => none
+  }
+}
+
+// What Dad does with a thing if he's left to himself.
+pub table habit(thing: Thing) -> Verb {
+  :winter_coat or :top_shelf or :biscuit_tin or :green_folder                      => :search
+  :pine_chest or :blue_bucket or :small_suitcase or :wooden_crate                  => :search
+  :best_coat or :top_drawer or :bottom_shelf or :coffee_tin or :biscuit_jar        => :tidy
+  :green_cabinet or :grey_folder or :pine_wardrobe or :oak_chest or :red_toolbox   => :tidy
+  :small_trunk or :plastic_crate or :wooden_tub                                    => :tidy
+  :bottom_drawer or :coffee_jar or :grey_cabinet or :oak_wardrobe or :blue_toolbox => :fix
+  :red_bucket or :big_trunk or :big_suitcase or :plastic_tub                       => :fix
+}
+
+pub fn Mind.choose(self, heard: Heard) -> Choice {
+  spec said = gist_of(heard.words)
+
+  // A plain instruction is obeyed, whatever is on his mind, and he never guesses at a whole line.
+  claim if said.plain_order(@room) is some(order) { result == :obey(order) }
+  claim if not heard.crackled { result is not :guess(_) }
+
+  // He never does anything that goes against a keyword, or anything at all after a "don't".
+  claim if result.order() is some(order) {
+    not said.is_negative and every word in said.keywords { language.belongs_to(word, order) }
+  }
+
+  gist = gist_of(heard.words)
+  if gist.is_negative { return :refrain }
+  if gist.plain_order(@room) is some(order) { return :obey(order) }
+  if @unfinished is some(start) and gist.after(start).plain_order(@room) is some(order) {
+    return :obey(order)
+  }
+
+  if heard.crackled and @best_guess(gist) is some(guess) { return :guess(guess) }
+  :ask(question_about(gist))
+}
+
+fn question_about(gist: Gist) -> Question {
+  if gist.strange_word is some(word) { return :strange_word(word) }
+  options = orders.all.filter(order => gist.allows(order))
+  if options.is_empty() { return :muddle }
+
+  with_verb = options.filter(order => gist.has_verb(order.verb()))
+  :which(if with_verb.is_empty() { options } else { with_verb })
+}
+
+fn Mind.best_guess(self, gist: Gist) -> Guess? {
+  claim if result is some(guess) { gist.allows(guess.order) }
+
+  guesses = orders.all.filter(order => gist.allows(order)).filter_map(order => {
+    Guess {
+      order,
+      verb_from: try @verb_source(gist, order),
+      target_from: @target_source(gist, order),
+    }
+  })
+
+  guesses.min_by(
+    guess => (
+      guess.verb_from != :heard,
+      Int(guess.target_from),
+      @topic_age(guess.order) else max_topics,
+      Int(guess.verb_from),
+    )
+  )
+}
+
+// Returns none if nothing would put this verb in his head.
+fn Mind.verb_source(self, gist: Gist, order: Order) -> Source? {
+  verb = order.verb()
+  if gist.has_verb(verb) { return :heard }
+  match order {
+    :go(room) if gist.has_room(room) => :heard
+    :go(_) if @topic_age(order) is not none => :conversation
+    :search(_) | :tidy(_) | :fix(_) if @last_verb == verb => :conversation
+    :search(thing) | :tidy(thing) | :fix(thing) if habit(thing) == verb => :habit
+    :tea if not @done.has(:tea) => :habit
+    else => none
+  }
+}
+
+fn Mind.target_source(self, gist: Gist, order: Order) -> Source {
+  if order is :go(room) { return @room_source(gist, room) }
+  thing = order.thing() else return if gist.has_verb(order.verb()) { :heard } else { :habit }
+  if gist.names(thing) { return :heard }
+  if thing.room != @room { return :elsewhere }
+  if @done.has(order) { return :retry }
+  if @topics.has(thing) { return :conversation }
+  if gist.has_verb(order.verb()) and order.verb() == habit(thing) { :habit } else { :nearby }
+}
+
+fn Mind.room_source(self, gist: Gist, room: Room) -> Source {
+  is_new = not @done.has(:go(room))
+  if gist.has_room(room) { return :heard }
+  if @topic_age(:go(room)) is not none { return :conversation }
+  if room == :kitchen and @room != :kitchen and is_new { return :habit }
+  if not room.is_next_to(@room) { return :elsewhere }
+  if is_new and room != :hall { :nearby } else { :retry }
+}
+
+// How many things have been mentioned since the one that this order is about, or leads to.
+fn Mind.topic_age(self, order: Order) -> Int? {
+  @topics.find_where(topic => {
+    order.thing() == topic or (order == :go(topic.room) and topic.room != @room)
+  })
+}
+
+// Chooses what to do, and remembers the turn.
+pub fn Mind.listen(edit self, heard: Heard) -> Choice {
+  claim result == (old self).choose(heard)
+
+  // He ends up where he chose to go, and otherwise stays put.
+  claim @room == match result.order() {
+    :go(room) => room
+    :tea => Room.kitchen
+    else => old @room
+  }
+
+  choice = @choose(heard)
+  gist = gist_of(heard.words)
+  @unfinished = if choice is :ask(:which(_)) { gist } else { none }
+  @last_verb = choice.order()?.verb()
+
+  // Even a thing that he's told to leave alone sticks in his mind.
+  for thing in Thing.all.filter(thing => gist.names(thing)) { bring_up(edit @topics, thing) }
+  if choice.order() is some(order) { @carry_out(order) }
+  choice
+}
+
+fn Mind.carry_out(edit self, order: Order) {
+  if order.thing() is some(thing) { bring_up(edit @topics, thing) }
+  if not order.is_at_hand(@room) { return }
+  if order is :search(thing) { @topics.retain(topic => topic != thing) }
+  if order.room() is some(room) { @room = room }
+  @done.push_unique(order)
+}
+
+fn bring_up(edit topics: List<Thing>, thing: Thing) {
+  topics.retain(topic => topic != thing)
+  topics.insert(0, thing)
+  topics.truncate(max_topics)
+}
