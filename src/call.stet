@@ -1,0 +1,121 @@
+// One phone call, from hello to the end, with a record of every word.
+import random
+import ./dad { Choice, Mind }
+import ./house { Room }
+import ./hunt { Hunt, Trail }
+import ./line { Speech, Word }
+import ./orders { Order }
+import ./patter
+
+// The battery is counted in seconds. Each word that you say takes one, and then Dad takes his.
+pub const full_battery = 150
+
+pub type Seconds = Int where 0 <= it <= full_battery
+
+pub table seconds_for(order: Order?) -> Seconds {
+  :tea                => 15
+  :tidy(_) or :fix(_) => 8
+  else                => 3
+}
+
+pub data Exchange {
+  room: Room,  // where Dad was as he listened
+  instruction: Speech,
+  choice: Choice,
+  reply: Speech,
+}
+
+pub type Ending = found_passport | flat_battery
+
+pub type Call {
+  rng: random.Rng,
+  last_report: Text,
+  pub readonly hunt: Hunt,
+  pub readonly mind: Mind = Mind {},
+  pub readonly battery: Seconds = full_battery,
+  pub readonly greeting: Speech,
+  pub readonly exchanges: List<Exchange> = [],
+}
+
+pub fn Call.new(seed: Int) -> Call {
+  var rng = random.new(seed)
+  hunt = Hunt(Trail.lay(edit rng))
+  last_report = patter.greeting(hunt.clue)
+  greeting = line.transmit(line.words_of(last_report), Room.hall.loss(), edit rng)
+  Call { rng, last_report, hunt, greeting }
+}
+
+pub fn Call.ending(self) -> Ending? {
+  if @hunt.has_passport() { :found_passport } else if @battery == 0 { :flat_battery } else { none }
+}
+
+pub fn Call.has_time_for(self, words: [Word]) -> Bool { words.size <= @battery }
+
+// Says the words to Dad, who does something about them and replies.
+pub fn Call.say(edit self, words: [Word]) -> Exchange {
+  require @ending() is none, @has_time_for(words)
+
+  // His choice comes from what he knew and what got through.
+  claim result.choice == (old @mind).choose(result.instruction.heard())
+
+  // Every word goes on the record, and the record is never changed.
+  claim result.instruction.words.size == words.size
+  claim every at in 0..words.size { result.instruction.words[at].text == words[at] }
+  claim @exchanges == old @exchanges + [result] and @greeting == old @greeting
+
+  // The call can't go on for ever.
+  claim @battery < old @battery
+
+  room = @mind.room
+  instruction = line.transmit(words, room.loss(), edit @rng)
+  choice = @mind.listen(instruction.heard())
+
+  // He replies from wherever he has got to.
+  reply_text = @respond(choice, room)
+  reply = line.transmit(line.words_of(reply_text), @mind.room.loss(), edit @rng)
+
+  // The battery always lasts until he has finished his reply.
+  @battery = max(@battery - words.size - seconds_for(choice.order()), 0)
+  exchange = Exchange { room, instruction, choice, reply }
+  @exchanges.push(exchange)
+  exchange
+}
+
+// A lost word could have been anything, and Dad would have chosen just the same.
+pub proof fn lost_words_make_no_difference(mind: Mind, one: Speech, other: Speech) {
+  require one.heard().words == other.heard().words
+  require one.lost_count() > 0, other.lost_count() > 0
+
+  claim mind.choose(one.heard()) == mind.choose(other.heard())
+}
+
+fn Call.respond(edit self, choice: Choice, room: Room) -> Text {
+  report = match choice {
+    :obey(order) => @perform(order, room)
+    :guess(guess) => @perform(guess.order, room)
+    :refrain => patter.refraining
+    :ask(question) => patter.asking(question)
+  }
+
+  @last_report = report
+  if choice is :guess(_) { "{patter.bluff(@exchanges.size)} {report}" } else { report }
+}
+
+// Returns Dad's report. `room` is where he was when he chose the order.
+fn Call.perform(edit self, order: Order, room: Room) -> Text {
+  match order {
+    :search(thing) | :tidy(thing) | :fix(thing) if thing.room != room =>
+      patter.out_of_reach(thing, room)
+    :search(thing) => patter.searching(thing, @hunt.search(thing))
+    :tidy(thing) => patter.tidying(thing)
+    :fix(thing) => patter.fixing(thing)
+    :remember(thing) => patter.remembering(thing)
+    :go(next) => if next == room { patter.already_there(room) } else { patter.arriving(next) }
+    :look => patter.looking(room)
+    :repeat => @last_report
+    :read => patter.reading(@hunt)
+    :wait => patter.waiting
+    :tea => patter.making_tea
+    :chat => patter.chatting(room)
+  }
+}
