@@ -24,7 +24,7 @@ fn pick(edit rng: random.Rng, suits: fn(Room) -> Bool) -> Thing {
 pub type Find = nothing | first_note(Thing) | second_note(Thing) | key(Thing) | strongbox | passport
 
 pub type Hunt {
-  trail: Trail,
+  pub readonly trail: Trail,
   pub readonly clue: Thing,  // where the furthest note that he has found leads
   pub readonly has_key: Bool = false,
   has_strongbox: Bool = false,

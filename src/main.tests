@@ -1,0 +1,50 @@
+// These tests run the real main on a simulated machine.
+import server/scenarios { becomes_true, run_command, start_command }
+
+fn with_game(scene: fn()) { scenarios.run(main, autostart: false, scene) }
+
+// Plays seed 7, and returns all that's printed, with single spaces between its words.
+fn output_of(input: [u8]) -> Text {
+  outcome = run_command("--seed 7", input: input)
+  expect outcome.exit_code == 0 and outcome.stderr == ""
+  outcome.stdout.words().list().join(" ")
+}
+
+test "he replies to each line before the next is typed" with scenarios {
+  with_game(() => {
+    game = start_command("--seed 7")
+    expect becomes_true(1s, () => game.stdout().ends_with("battery 150s)\n"))
+    game.type_text("go to the kitchen\n")
+    expect becomes_true(1s, () => game.stdout().ends_with("(signal ||||.  battery 143s)\n"))
+    game.type_text("Hang  up\n")
+    expect game.wait_for_exit(1s) == 0
+    expect game.stdout().contains("You hang up.")
+  })
+}
+
+test "help, the map, blank lines and lines that are too long cost nothing" with scenarios {
+  with_game(() => {
+    output = output_of("help\n\n \nMAP\n{"hello ".repeat(151)}\nhello\n")
+    expect output.count("Type what you say") == 2 and output.count("what Mum keeps where") == 2
+    expect output.contains("Say it in 150 words at most.")
+    expect output.count("(signal") == 2 and output.contains("battery 146s")
+  })
+}
+
+test "a flat battery ends the call, and gives the hiding place away" with scenarios {
+  with_game(() => {
+    output = output_of("wait\n".repeat(100))
+    expect output.count("(signal") == 38
+    expect output.contains(
+      "The line goes dead. The passport was in a strongbox in the small suitcase"
+    )
+  })
+}
+
+test "any input at all is survived" (input: List<u8>) with scenarios {
+  with_game(() => { expect output_of(input).ends_with("use --seed 7.") })
+}
+
+test "a seed has to be a number" with scenarios {
+  with_game(() => { expect run_command("--seed x").exit_code == 2 })
+}
