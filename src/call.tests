@@ -8,7 +8,7 @@ fn said(speech: Speech) -> Text { speech.words.map(word => word.text).join(" ") 
 test "he acts only on the things in his own room" {
   var call = Call(1)
   clue = call.hunt.clue
-  expect said(call.tell("search the {clue.title()}").reply).contains("arms that long")
+  expect said(call.tell("go and search the {clue.title()}").reply).contains("Get me there first")
   expect call.hunt.clue == clue and call.mind.room == :hall
 }
 

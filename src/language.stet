@@ -102,6 +102,7 @@ pub fn Gist.names(self, thing: Thing) -> Bool {
 // Whether the words say to do this, with nothing against it and nothing to make up.
 pub fn Gist.states(self, order: Order) -> Bool {
   if @is_negative or @strange_word is not none or not @allows(order) { return false }
+  if @has_verb(:go) and not order.can_follow_go() { return false }
   if order is :go(room) {
     @has_room(room) and (@has_verb(:go) or @hints.is_empty())  // A room's name is enough.
   } else if order.thing() is some(thing) {

@@ -42,6 +42,8 @@ test "a line that isn't one clear instruction has no plain meaning" {
     "search the coffee tin, not the biscuit tin",
     "search the biscuit tin and the coffee jar",
     "go to the loft and search the biscuit tin",
+    "go upstairs and look around",
+    "go to the loft and remember the big trunk",
     "search everything except the biscuit tin",
     "look behind the biscuit tin",
     "burn the biscuit tin",

@@ -78,6 +78,9 @@ pub fn Order.is_at_hand(self, room: Room) -> Bool {
   if @thing() is some(thing) { thing.room == room } else { true }
 }
 
+// Whether "go and" adds nothing to this order. "Go up and look around" is two instructions.
+pub fn Order.can_follow_go(self) -> Bool { self is :go(_) | :search(_) | :tidy(_) | :fix(_) | :tea }
+
 pub fn Order.title(self) -> Text {
   match self {
     :go(room) => "go to the {room.name}"
