@@ -4,6 +4,7 @@ import io
 import ./call { Call }
 import ./line
 import ./screen
+import ./transcript
 
 // Talk Dad through his house on a bad line, until he finds his passport.
 data Options {
@@ -49,6 +50,7 @@ fn main() -> u8 {
   var phone = Call(seed)
   Console.print(screen.opening())
   play(edit phone) catch e { return io.report(1, "breaking-up: {e}") }
-  Console.print(screen.closing(phone, seed))
+  Console.print("\n{screen.outcome(phone)}\n\n{transcript.of_call(phone)}")
+  Console.print("To play this call again, use --seed {seed}.")
   0
 }

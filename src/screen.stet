@@ -41,15 +41,15 @@ pub fn too_long(battery: Seconds) -> Text {
   "His battery won't last that long. Say it in {battery.with_noun("word", "words")} at most."
 }
 
-pub fn closing(phone: Call, seed: Int) -> Text {
-  outcome = match phone.ending() {
+pub fn outcome(phone: Call) -> Text {
+  text = match phone.ending() {
     :found_passport =>
       "He's got his passport, with {phone.battery}s of battery to spare. Outside, a taxi toots."
     :flat_battery => "Beep. Beep. The line goes dead. {hiding_place(phone)}"
     none => "You hang up. He carries on talking for some time. {hiding_place(phone)}"
   }
 
-  "\n{labeled("", outcome)}\nTo play this call again, use --seed {seed}."
+  labeled("", text)
 }
 
 fn hiding_place(phone: Call) -> Text {

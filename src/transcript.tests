@@ -1,0 +1,81 @@
+import ./dad { Mind }
+import ./line { Heard }
+import ./orders { Order }
+
+// What a player might type: an order, an order not to, or anything at all.
+type Typed = order(Order) | ban(Order) | forgery(Order) | other(Text)
+
+fn Typed.text(self) -> Text {
+  match self {
+    :order(order) => order.title()
+    :ban(order) => "don't {order.title()}"
+    :forgery(order) => "[please] {order.title()} ~~~"
+    :other(text) => text
+  }
+}
+
+// Reads the printed transcript as a person would, and returns the words of each speech by `who`.
+fn speeches(page: Str, who: Str) -> List<List<Text>> {
+  rows = page.replace("\n     ", " ")
+  rows.lines()
+    .filter_map(row => row.strip_prefix("{who}: "))
+    .map(row => row.words().map(word => "{word}"))
+}
+
+fn is_marked(word: Str) -> Bool { word.starts_with("[") and word.ends_with("]") }
+
+test "the page shows exactly the words that each side missed" (seed: Int, script: List<Typed>) {
+  var phone = Call(seed), typed = List<List<line.Word>>()
+  var live: List<Text> = [phone.greeting.live()]
+  for step in script {
+    words = line.words_of(step.text())
+    if phone.ending() is not none { break }
+    if words.is_empty() or not phone.has_time_for(words) { continue }
+    live.push(phone.say(words).reply.live())
+    typed.push(words)
+  }
+
+  page = of_call(phone)
+
+  // His marked words are the ones that you heard as static.
+  his = speeches(page, "Dad")
+  expect his.map(words => words.map(word => if is_marked(word) { "~~~" } else { word }).join(" "))
+    == live
+
+  // Yours are all there, and another Dad who's given only the unmarked ones does just the same.
+  yours = speeches(page, "You")
+  expect yours.size == typed.size
+  var twin = Mind {}
+  for at, words in yours {
+    expect words.map(word => word.replace("[", "").replace("]", "")) == typed[at]
+    kept = words.filter(word => not is_marked(word)).map(word => line.Word(word))
+    expect twin.listen(Heard { words: kept, crackled: words.any(is_marked) })
+      == phone.exchanges[at].choice
+  }
+
+  expect twin == phone.mind
+}
+
+test "a guess comes with its reasons" {
+  expect thinking(:guess(Guess { order: :tea, verb_from: :habit, target_from: :habit }))
+    == "He guessed \"make some tea\", because he's a creature of habit."
+  expect thinking(:guess(Guess {
+    order: :fix(:big_trunk),
+    verb_from: :habit,
+    target_from: :nearby,
+  }))
+    == "He guessed \"fix the big trunk\", because it was nearby and that's what he always does with it."
+}
+
+test "a short call, in full" {
+  var phone = Call(7)
+  _ = phone.say(line.words_of("go to the kitchen"))
+  expect of_call(phone).ends_with("""
+    1. In the hall
+    You: go to the kitchen
+       > He took that to mean "go to the kitchen".
+    Dad: I'm in the kitchen, and I'm not [even] looking at the [kettle.]
+
+    Lost: 0/4 of your words, and 2/53 of his. He made 0 guesses.
+    """)
+}
