@@ -8,7 +8,7 @@ import ./orders { Order }
 import ./patter
 
 // The battery is counted in seconds. Each word that you say takes one, and then Dad takes his.
-pub const full_battery = 150
+pub const full_battery = 120
 
 pub type Seconds = Int where 0 <= it <= full_battery
 

@@ -112,6 +112,7 @@ fn Mind.verb_source(self, gist: Gist, order: Order) -> Source? {
     :go(_) if @topic_age(order) is not none => :conversation
     :search(_) | :tidy(_) | :fix(_) if @last_verb == verb => :conversation
     :search(thing) | :tidy(thing) | :fix(thing) if habit(thing) == verb => :habit
+    :search(thing) if @done.has(:tidy(thing)) or @done.has(:fix(thing)) => :retry
     :tea if not @done.has(:tea) => :habit
     else => none
   }

@@ -68,6 +68,11 @@ test "he fills in from habit" {
   expect choice_after(["tea", "cellar", "~"]) == guessed(:search(:wooden_crate), :habit, :nearby)
 }
 
+test "once he has fiddled with a thing, it occurs to him to look inside" {
+  expect choice_after(["cellar", "~ the wooden tub", "wait", "~ the ~ ~"])
+    == guessed(:search(:wooden_tub), :retry, :conversation)
+}
+
 test "everything hangs on whether the don't gets through" {
   expect choice_after(["don't ~ the loft"]) == :refrain
   expect choice_after(["~ go to the loft"]) == :obey(:go(:loft))

@@ -13,9 +13,9 @@ fn output_of(input: [u8]) -> Text {
 test "he replies to each line before the next is typed" with scenarios {
   with_game(() => {
     game = start_command("--seed 7")
-    expect becomes_true(1s, () => game.stdout().ends_with("battery 150s)\n"))
+    expect becomes_true(1s, () => game.stdout().ends_with("battery 120s)\n"))
     game.type_text("go to the kitchen\n")
-    expect becomes_true(1s, () => game.stdout().ends_with("(signal ||||.  battery 143s)\n"))
+    expect becomes_true(1s, () => game.stdout().ends_with("(signal ||||.  battery 113s)\n"))
     game.type_text("Hang  up\n")
     expect game.wait_for_exit(1s) == 0
     expect game.stdout().contains("You hang up.")
@@ -24,17 +24,17 @@ test "he replies to each line before the next is typed" with scenarios {
 
 test "help, the map, blank lines and lines that are too long cost nothing" with scenarios {
   with_game(() => {
-    output = output_of("help\n\n \nMAP\n{"hello ".repeat(151)}\nhello\n")
+    output = output_of("help\n\n \nMAP\n{"hello ".repeat(121)}\nhello\n")
     expect output.count("Type what you say") == 2 and output.count("what Mum keeps where") == 2
-    expect output.contains("Say it in 150 words at most.")
-    expect output.count("(signal") == 2 and output.contains("battery 146s")
+    expect output.contains("Say it in 120 words at most.")
+    expect output.count("(signal") == 2 and output.contains("battery 116s")
   })
 }
 
 test "a flat battery ends the call, and gives the hiding place away" with scenarios {
   with_game(() => {
     output = output_of("wait\n".repeat(100))
-    expect output.count("(signal") == 38
+    expect output.count("(signal") == 30
     expect output.contains(
       "The line goes dead. The passport was in a strongbox in the small suitcase"
     )

@@ -52,6 +52,7 @@ table target_reason(source: Source) -> Str? {
 table verb_reason(source: Source) -> Str? {
   :conversation => "that's what he'd just been doing"
   :habit        => "that's what he always does with it"
+  :retry        => "fiddling with it hadn't helped"
   else          => none
 }
 
