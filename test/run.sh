@@ -2,5 +2,41 @@
 # Plays the built program, $PROGRAM, in an empty folder.
 set -eu
 
-"$PROGRAM" > out
-grep -qF 'big trunk: Christmas lights' out
+expect_line() {
+  grep -qxF -- "$1" out || { echo "expected the line '$1' in:"; cut -c1-100 out; exit 1; }
+}
+
+# A whole call, which is won.
+cat > win <<'END'
+go to the kitchen
+search the coffee tin
+study study
+search green folder
+cellar cellar
+search search wooden wooden tub tub
+search the wooden tub
+search the wooden tub
+loft loft loft
+search search small small suitcase suitcase
+END
+"$PROGRAM" --seed 7 < win > out
+expect_line "He's got his passport, with 47s of battery to spare. Outside, a taxi toots."
+expect_line "Dad: I'm in the kitchen, and I'm not ~~~ looking at the ~~~"
+expect_line "Dad: I'm in the kitchen, and I'm not [even] looking at the [kettle.]"
+expect_line "You: [search] [search] [wooden] [wooden] tub [tub]"
+
+# A call without a seed says which one it used, and that seed repeats it.
+"$PROGRAM" < win > out
+seed=$(sed -n 's/^To play this call again, use --seed \([0-9]*\)\.$/\1/p' out)
+"$PROGRAM" --seed "$seed" < win | cmp - out
+
+# A word of five megabytes, a line of a million words, and bytes that aren't text.
+{
+  head -c 5000000 /dev/zero | tr '\0' x
+  echo
+  yes hello | head -n 1000000 | tr '\n' ' '
+  printf '\n\377\033[2J\n'
+} > huge
+"$PROGRAM" --seed 7 < huge > out
+expect_line "His battery won't last that long. Say it in 116 words at most."
+expect_line "You: ��(2J"
