@@ -15,3 +15,25 @@
 4. The transcript shows exactly which words were lost, in each direction.
 5. The deeper he goes into the house, the worse the line gets.
 6. The passport can always be found by following the notes, and every call comes to an end.
+
+## Other rules
+- The phone's base is in the hall, where no word is lost. Elsewhere the chance is 1% for each metre
+  and 8% for each wall, for each word separately. Your words use the room where he's listening, and
+  his reply uses the room where he ends up.
+- A word is whatever lies between spaces. Square brackets that you type become round ones.
+- He takes one instruction to a line. If he hears two, he asks for one thing at a time. If it's about
+  a thing in another room, he says so and stays put.
+- After "don't", "not" or "never", he does nothing on that turn. If that word is lost, he does the rest.
+- He asks about a word that he doesn't know if the line was whole, and ignores it if the line
+  crackled. If the words that he hears contradict each other, he asks even then.
+- When he has asked for the missing half of an instruction, the next line can give just that half.
+- To fill a gap, he prefers one of the last three things mentioned, then a habit, then something
+  nearby that he hasn't tried. A missing verb is the one from the turn before, or his habit with that
+  thing, or "search" if he has already fiddled with it. He makes tea unasked at most once.
+- The trail is two notes, a key and a locked strongbox. The key and the strongbox are in the loft and
+  the cellar, one in each, and he can find them in either order. You win as soon as he has both.
+- Tidying or fixing costs 8 seconds in place of 3, and tea costs 15 and takes him to the kitchen.
+- A line with more words than there are seconds left isn't sent, and costs nothing. The battery
+  always lasts to the end of his reply, so he can find the passport with his last second.
+- `quit`, `exit`, `bye` and the end of the input hang up too. However the call ends, the transcript is
+  printed and the exit code is 0. If the input can't be read, there's an error and the code is 1.
