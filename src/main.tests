@@ -48,3 +48,43 @@ test "any input at all is survived" (input: List<u8>) with scenarios {
 test "a seed has to be a number" with scenarios {
   with_game(() => { expect run_command("--seed x").exit_code == 2 })
 }
+
+const best_coat_searched = "Nothing in the best coat but wedding confetti. No passport."
+const hall_described = "I'm in the hall. There's the winter coat and the best coat."
+
+// How a reply from the hall is printed during the call.
+fn hall_reply(text: Str, battery: Int) -> Text { "Dad: {text} (signal ||||| battery {battery}s)" }
+
+test "told to look inside the thing that he asked about, he searches it" with scenarios {
+  with_game(() => {
+    output = output_of("go to the kitchen\nthe coffee tin\nlook inside\n")
+    expect output.contains("You: look inside > He took that to mean \"search the coffee tin\".")
+    expect output.replace("[", "").replace("]", "").contains("in with the holiday brochures.")
+    expect output.contains("battery 102s) You hang up.")
+  })
+}
+
+test "other ways to say look do the same" with scenarios {
+  answer = each("look in it", "look through it", "have a look")
+  with_game(() => {
+    expect output_of("the best coat\n{answer}\n").contains(hall_reply(best_coat_searched, 108))
+  })
+}
+
+test "he describes the room if told to look around, or to look with no question open"
+    with scenarios {
+  with_game(() => {
+    expect output_of("the best coat\nlook around\n").contains(hall_reply(hall_described, 109))
+    expect output_of("have a look\n").contains(hall_reply(hall_described, 114))
+  })
+}
+
+test "told to look inside with no question open, he asks what to search" with scenarios {
+  with_game(() => {
+    output = output_of("look inside\nthe winter coat\n")
+    expect output.contains(hall_reply("You want me to search what, exactly?", 115))
+    expect output.contains(
+      hall_reply("Nothing in the winter coat but old receipts. And a mint. Still good.", 109)
+    )
+  })
+}
