@@ -88,3 +88,69 @@ test "on a clear line he asks, and takes the answer" {
   expect choice_after(["burn the best coat"]) == :ask(:strange_word("burn"))
   expect choice_after(["go to the loft and the cellar"]) == :ask(:muddle)
 }
+
+test "an answer about a thing means what it would with the thing's name in it" {
+  set_time_limit(120s)
+  verb = each(Verb.search, :tidy, :fix, :remember, :look, :chat)
+  for word in verb.words.words().list() + verb.hints.words().list() {
+    for phrase in ["_", "at _", "in _", "through _", "around inside _", "in _, love"] {
+      answer = "{word} {phrase}"
+      in_one_line = choice_after([answer.replace("_", "the best coat")])
+      in_parts = choice_after(["the best coat", answer.replace("_", "it")])
+      expect (answer, in_parts.order()) == (answer, in_one_line.order())
+    }
+  }
+}
+
+test "whichever thing he has asked about, a look is a search of it" {
+  thing = each(Thing.all)
+  for answer in ["look", "have a look", "look inside", "look in there", "say what's in it"] {
+    expect choice_after([thing.room.name, thing.title(), answer]) == :obey(:search(thing))
+  }
+}
+
+// Lines that leave him with no question open, and then with each kind that he asks.
+const openings: List<Text> = [
+  "wait",
+  "ok",
+  "go",
+  "try",
+  "search",
+  "tidy",
+  "the coat",
+  "search the coat",
+  "fix the tin",
+  "the best coat",
+  "the big trunk",
+  "burn it",
+  "loft cellar",
+]
+
+test "looking inside is searching it, whatever he has asked" {
+  opening = each(openings)
+  for text in ["look inside", "look in it", "look through it", "Here, have a look right into it"] {
+    expect choice_after([opening, text]) == choice_after([opening, "search it"])
+    expect choice_after([opening, "{text} ~"]) == choice_after([opening, "search it ~"])
+    expect choice_after([opening, text, "winter"]) == choice_after([opening, "search it", "winter"])
+  }
+}
+
+test "looking around is describing the room, whatever he has asked" {
+  opening = each(openings)
+  for text in [
+    "look around", "what do you see", "have a look round", "look in here", "look in the room",
+  ] {
+    expect choice_after([opening, text]) == :obey(:look)
+  }
+}
+
+test "a whole new instruction is obeyed, whatever he has asked" {
+  opening = each(openings)
+  for order in orders.all {
+    expect choice_after([opening, order.title()]) == :obey(order)
+  }
+
+  for text in ["hold it", "say it again", "read it", "try the loft", "where are you?"] {
+    expect choice_after([opening, text]) == choice_after([text])
+  }
+}
