@@ -11,6 +11,7 @@
 ## Rules that must always hold
 1. Dad's choice depends only on the words that reached him and what he knows.
 2. An instruction that he hears whole is never misinterpreted.
+   An answer to his own question that reaches him whole is never taken for a different instruction.
 3. When he fills in missing words, he never goes against the words that he did hear.
 4. The transcript shows exactly which words were lost, in each direction.
 5. The deeper he goes into the house, the worse the line gets.
@@ -27,6 +28,12 @@
 - He asks about a word that he doesn't know if the line was whole, and ignores it if the line
   crackled. If the words that he hears contradict each other, he asks even then.
 - When he has asked for the missing half of an instruction, the next line can give just that half.
+- "Look" with "in", "inside", "into" or "through" after it is "search", unless it's about the room, as
+  in "look in here". "Look around" and "what do you see" describe the room, whatever he has asked.
+- A bare "look" or "have a look" is an answer if what he asked about could be a search. Otherwise it
+  describes the room.
+- While he's asking about a thing, "describe it" and "what is in it?" mean that thing, and get the
+  reply that they would with its name.
 - To fill a gap, he prefers one of the last three things mentioned, then a habit, then something
   nearby that he hasn't tried. A missing verb is the one from the turn before, or his habit with that
   thing, or "search" if he has already fiddled with it. He makes tea unasked at most once.

@@ -53,8 +53,13 @@ pub table habit(thing: Thing) -> Verb {
 pub fn Mind.choose(self, heard: Heard) -> Choice {
   spec said = gist_of(heard.words)
 
-  // A plain instruction is obeyed, whatever is on his mind, and he never guesses at a whole line.
-  claim if said.plain_order(@room) is some(order) { result == :obey(order) }
+  // A plain instruction is obeyed, whatever is on his mind. Only a look, a "say" or small talk can
+  // be something else, and only while he has a question open.
+  claim if said.plain_order(@room) is some(order) {
+    result == :obey(order) or (@unfinished is not none and order is :look | :chat | :repeat)
+  }
+
+  // He never guesses at a whole line.
   claim if not heard.crackled { result is not :guess(_) }
 
   // He never does anything that goes against a keyword, or anything at all after a "don't".
@@ -64,22 +69,22 @@ pub fn Mind.choose(self, heard: Heard) -> Choice {
 
   gist = gist_of(heard.words)
   if gist.is_negative { return :refrain }
-  if gist.plain_order(@room) is some(order) { return :obey(order) }
-  if @unfinished is some(start) and gist.after(start).plain_order(@room) is some(order) {
-    return :obey(order)
-  }
 
+  instruction = @instruction_so_far(gist)
+  if instruction.plain_order(@room) is some(order) { return :obey(order) }
   if heard.crackled and @best_guess(gist) is some(guess) { return :guess(guess) }
-  :ask(question_about(gist))
+  :ask(question_about(instruction))
+}
+
+// An answer is read together with the words that he asked about, and any other line by itself.
+fn Mind.instruction_so_far(self, gist: Gist) -> Gist {
+  if @unfinished is some(start) and gist.answers(start, @room) { gist.after(start) } else { gist }
 }
 
 fn question_about(gist: Gist) -> Question {
   if gist.strange_word is some(word) { return :strange_word(word) }
-  options = orders.all.filter(order => gist.allows(order))
-  if options.is_empty() { return :muddle }
-
-  with_verb = options.filter(order => gist.has_verb(order.verb()))
-  :which(if with_verb.is_empty() { options } else { with_verb })
+  options = gist.options()
+  if options.is_empty() { :muddle } else { :which(options) }
 }
 
 fn Mind.best_guess(self, gist: Gist) -> Guess? {

@@ -4,8 +4,9 @@ import ./house { Room, Thing }
 import ./line { Word }
 import ./orders { Order, Verb }
 
-// Words that make no difference to an instruction. One that could, such as "out", "from", "other"
-// or "under", mustn't be added, because Dad would then misinterpret a line that he heard whole.
+// Words that make no difference to an instruction, except as `pointer` says. One that could, such
+// as "out", "from", "other" or "under", mustn't be added, because Dad would then misinterpret a
+// line that he heard whole.
 const fillers = """
   a about again an and around at back can carefully could cup dad do does down downstairs for have
   here i in inside into it just key lets make me my need now of ok okay on one passport please put
@@ -27,6 +28,16 @@ table usual_word(word: Str) -> Str {
   else                  => word
 }
 
+// What a filler points at, which matters when the line names nothing.
+pub type Pointer = surroundings | inside | thing
+
+table pointer(word: Str) -> Pointer? {
+  "around" or "round" or "about" or "here" or "room" => :surroundings
+  "in" or "inside" or "into" or "through" => :inside
+  "it" or "one"                           => :thing
+  else                                    => none
+}
+
 // Lines that mean "repeat" only when they're all that's said.
 const puzzled_noises: List<Text> = ["again", "come again", "what", "sorry", "eh"]
 
@@ -40,6 +51,7 @@ fn bare(word: Str) -> Text {
 pub data Gist {
   keywords: List<Text> = [],  // verbs, rooms and the names of things
   hints: List<Verb> = [],
+  points_at: Pointer? = none,  // the last pointer, so "in here" is his surroundings
   is_negative: Bool = false,
   strange_word: Text? = none,  // the first that Dad doesn't know
 }
@@ -57,11 +69,22 @@ pub fn gist_of(words: [Word]) -> Gist {
   }
 
   var gist = Gist {}
-  for word in bare_words { gist.add(usual_word(word)) }
+  for at, word in bare_words {
+    is_search = word == "look" and points_inside(bare_words[at + 1..])
+    gist.add(if is_search { "search" } else { usual_word(word) })
+  }
+
   gist
 }
 
+// True of "in it", but not of "in here" or "around inside", which could be the room.
+fn points_inside(words: [Text]) -> Bool {
+  pointers = words.filter_map(word => pointer(word))
+  pointers.has(:inside) and not pointers.has(:surroundings)
+}
+
 fn Gist.add(edit self, word: Str) {
+  @points_at = pointer(word) else @points_at
   if is_keyword(word) {
     @keywords.push_unique(word)
   } else if Verb.all.first_where(verb => verb.has_hint(word)) is some(verb) {
@@ -132,4 +155,29 @@ pub fn Gist.plain_order(self, room: Room) -> Order? {
 
   [only] = @readings(room) else return none
   only
+}
+
+// The orders that the words could be the start of, which are what Dad asks about.
+pub fn Gist.options(self) -> List<Order> {
+  allowed = orders.all.filter(order => @allows(order))
+  with_verb = allowed.filter(order => @has_verb(order.verb()))
+  if with_verb.is_empty() { allowed } else { with_verb }
+}
+
+// Whether these words answer his question about `start`, and aren't a new instruction.
+pub fn Gist.answers(self, start: Gist, room: Room) -> Bool {
+  asked = start.options()
+  fits = @options().any(order => asked.has(order))
+  means_a_thing = @points_at is :inside | :thing
+
+  // Some words that would be a whole instruction by themselves are an answer all the same.
+  match @plain_order(room) {
+    none => fits or @after(start).plain_order(room) is not none
+    :look if @points_at == :surroundings => false
+    // "Have a look", "describe it", "what is in it?"
+    :look | :chat =>
+      asked.any(order => order.thing() is not none and (means_a_thing or @has_verb(order.verb())))
+    :repeat => fits and means_a_thing  // "Say what's in it"
+    else => false
+  }
 }
