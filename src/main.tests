@@ -88,3 +88,31 @@ test "told to look inside with no question open, he asks what to search" with sc
     )
   })
 }
+
+test "he remembers the verb through two questions" with scenarios {
+  with_game(() => {
+    output = output_of("search\nthe coat\nthe best one\n")
+    expect output.contains(hall_reply("You want me to search what, exactly?", 116))
+    expect output.contains(hall_reply("Which one, the winter coat or the best coat?", 111))
+    expect output.contains(hall_reply(best_coat_searched, 105))
+  })
+}
+
+test "a question that he has repeated can still be answered" with scenarios {
+  with_game(() => {
+    output = output_of("the best coat\nwhat?\nhave a look\n")
+    expect output.contains(hall_reply("The best coat? What do you want doing with it?", 110))
+    expect output.contains(hall_reply(best_coat_searched, 104))
+  })
+}
+
+test "a whole new instruction replaces the unfinished one for good" with scenarios {
+  with_game(() => {
+    waited = output_of("search\nthe coat\nwait\nthe best one\n")
+    expect waited.contains(hall_reply("The best coat? What do you want doing with it?", 101))
+    expect not waited.contains("Nothing in")
+
+    changed = output_of("tidy\nthe coat\nsearch the best one\n")
+    expect changed.contains(hall_reply(best_coat_searched, 104)) and not changed.contains("tidied")
+  })
+}
