@@ -160,6 +160,16 @@ pub fn Mind.listen(edit self, heard: Heard) -> Choice {
     else => old @room
   }
 
+  // He remembers exactly what he has asked about, even if he repeats the question, and forgets it
+  // when he does anything else.
+  claim if result is :ask(:which(options)) {
+    @unfinished is some(start) and start.options() == options
+  } else if result.order() == :repeat {
+    @unfinished == old @unfinished
+  } else {
+    @unfinished is none
+  }
+
   choice = @choose(heard)
   gist = gist_of(heard.words)
   @unfinished = if choice is :ask(:which(_)) { gist } else { none }

@@ -154,3 +154,65 @@ test "a whole new instruction is obeyed, whatever he has asked" {
     expect choice_after([opening, text]) == choice_after([text])
   }
 }
+
+// Says one part to a line until he acts, and expects each choice to be the one that he makes when
+// the parts so far are all in one line.
+fn order_from_parts(room: Room, parts: [Str]) -> Order? {
+  var mind = Mind { room }
+  for at, part in parts {
+    choice = mind.listen(hear(part))
+    so_far = parts[..at + 1]
+    expect (so_far, choice) == (so_far, Mind { room }.choose(hear(so_far.join(" "))))
+    if choice.order() is some(order) { return order }
+  }
+
+  none
+}
+
+test "an instruction's parts add up to it, in any order" {
+  set_time_limit(120s)
+  thing = each(Thing.all)
+  for order in orders.all.filter(order => order.thing() == thing) {
+    parts = [order.verb().name, thing.adjective, thing.noun]
+    for (a, b, c) in [(0, 1, 2), (0, 2, 1), (1, 0, 2), (1, 2, 0), (2, 0, 1), (2, 1, 0)] {
+      expect order_from_parts(thing.room, [parts[a], parts[b], parts[c]]) == order
+    }
+  }
+}
+
+// Lines to say in the kitchen, where it takes a verb, an adjective and a noun to give an order.
+table Step | slot: Size? {
+  search   | 0
+  tidy     | 0
+  biscuit  | 1
+  coffee   | 1
+  tin      | 2
+  jar      | 2
+  ok       | none
+  what     | none
+  wait     | none
+}
+
+test "he keeps the answers that fit, until he acts or is told something else" (steps: List<Step>) {
+  blank: [Step?; 3] = [none, none, none]
+  var mind = Mind { room: :kitchen }, slots = copy blank
+  for step in steps {
+    if step.slot is some(at) {
+      if slots[at] is some(earlier) and earlier != step { slots = copy blank }
+      slots[at] = step
+    }
+
+    choice = mind.listen(hear(step.name))
+    if slots is [some(verb), some(adjective), some(noun)] {
+      expect choice.order()?.title() == "{verb.name} the {adjective.name} {noun.name}"
+      slots = copy blank
+    } else if step == :wait {
+      expect choice == :obey(:wait)
+      slots = copy blank
+    } else if step == :what {
+      expect choice == :obey(:repeat)
+    } else {
+      expect choice is :ask(:which(_))
+    }
+  }
+}
