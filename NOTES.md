@@ -5,6 +5,10 @@
   that the line crackled, but not where, for how many words, or what they were. That counts as
   something he knows. It also lets him ask, and never guess, when a line arrives whole.
 - **What if a line arrives whole but isn't one clear instruction?** He asks, and does nothing.
+- **Does "say that again" replace an unfinished instruction?** Any other whole instruction does. But
+  this one has him ask his question again, so the question stays open.
+- **Should a guess use the earlier parts of an instruction?** It doesn't. If an answer crackles and
+  what's left doesn't complete the instruction, he guesses from that line, as he would from any other.
 - **Can you lose?** The spec doesn't say. Without a cost, repeating every word would beat any line,
   so his phone has a battery, and the call ends when it's flat.
 
@@ -12,6 +16,8 @@
 1. Dad's choice depends only on the words that reached him and what he knows.
 2. An instruction that he hears whole is never misinterpreted.
    An answer to his own question that reaches him whole is never taken for a different instruction.
+   An instruction given in parts, in answer to his questions and with no word lost, gets the same
+   action as it would in one line.
 3. When he fills in missing words, he never goes against the words that he did hear.
 4. The transcript shows exactly which words were lost, in each direction.
 5. The deeper he goes into the house, the worse the line gets.
@@ -27,11 +33,13 @@
 - After "don't", "not" or "never", he does nothing on that turn. If that word is lost, he does the rest.
 - He asks about a word that he doesn't know if the line was whole, and ignores it if the line
   crackled. If the words that he hears contradict each other, he asks even then.
-- When he has asked for the missing half of an instruction, the next line can give just that half.
+- While he asks for the missing parts of an instruction, he keeps each answer that fits the earlier
+  ones. One that doesn't fit starts a new instruction. He also drops the unfinished one after a
+  "don't", a word that he has to ask about, or words that contradict each other.
 - "Look" with "in", "inside", "into" or "through" after it is "search", unless it's about the room, as
   in "look in here". "Look around" and "what do you see" describe the room, whatever he has asked.
-- A bare "look" or "have a look" is an answer if what he asked about could be a search. Otherwise it
-  describes the room.
+- A bare "look" or "have a look" is an answer if he's asking about a thing that you could want
+  searched. Otherwise it describes the room.
 - While he's asking about a thing, "describe it" and "what is in it?" mean that thing, and get the
   reply that they would with its name.
 - To fill a gap, he prefers one of the last three things mentioned, then a habit, then something

@@ -12,7 +12,7 @@ pub data Mind {
   topics: List<Thing> = [],  // the things mentioned lately, newest first
   last_verb: Verb? = none,   // what he did on the turn before
   done: List<Order> = [],
-  unfinished: Gist? = none,  // half an instruction, which he has just asked about
+  unfinished: Gist? = none,  // the instruction so far, while he asks for the rest
 }
 
 pub type Choice =
@@ -78,7 +78,8 @@ pub fn Mind.choose(self, heard: Heard) -> Choice {
 
 // An answer is read together with the words that he asked about, and any other line by itself.
 fn Mind.instruction_so_far(self, gist: Gist) -> Gist {
-  if @unfinished is some(start) and gist.answers(start, @room) { gist.after(start) } else { gist }
+  start = @unfinished?.as_asked() else return gist
+  if gist.answers(start, @room) { gist.after(start) } else { gist }
 }
 
 fn question_about(gist: Gist) -> Question {
@@ -171,8 +172,13 @@ pub fn Mind.listen(edit self, heard: Heard) -> Choice {
   }
 
   choice = @choose(heard)
-  gist = gist_of(heard.words)
-  @unfinished = if choice is :ask(:which(_)) { gist } else { none }
+  gist = @instruction_so_far(gist_of(heard.words))
+  if choice is :ask(:which(_)) {
+    @unfinished = gist
+  } else if choice.order() != :repeat {
+    @unfinished = none
+  }
+
   @last_verb = choice.order()?.verb()
 
   // Even a thing that he's told to leave alone sticks in his mind.

@@ -216,3 +216,27 @@ test "he keeps the answers that fit, until he acts or is told something else" (s
     }
   }
 }
+
+test "an answer that doesn't fit starts a new instruction" {
+  expect choice_after(["search", "go upstairs", "the loft"]) == :obey(:go(:loft))
+  expect choice_after(["go", "the best coat", "remember it"]) == :obey(:remember(:best_coat))
+  expect choice_after(["tidy", "find the coat", "the best one"]) == :obey(:search(:best_coat))
+}
+
+test "once he asks what to do with a thing, any verb is an answer" {
+  start = each("go to the best coat", "go and remember the best coat")
+  expect choice_after([start, "remember it"]) == :obey(:remember(:best_coat))
+  expect choice_after([start, "have a look"]) == :obey(:search(:best_coat))
+}
+
+test "a look that could be at the room or in a thing is asked about" {
+  expect choice_after(["search", "have a look"]) == choice_after(["search"])
+  expect choice_after(["the coat", "have a look"]) == choice_after(["search the coat"])
+  expect choice_after(["the coat", "have a look", "the best one"]) == :obey(:search(:best_coat))
+  expect choice_after(["the coat", "the best one", "have a look"]) == :obey(:search(:best_coat))
+}
+
+test "a look is at the room if his question isn't about a thing" {
+  start = each("go", "ok", "go upstairs and look around")
+  expect choice_after([start, "have a look"]) == :obey(:look)
+}

@@ -164,10 +164,22 @@ pub fn Gist.options(self) -> List<Order> {
   if with_verb.is_empty() { allowed } else { with_verb }
 }
 
+// The part of these words that his question takes as settled. Once they pick out one thing, he asks
+// what to do with it, so any verb will do, even after "go and remember the big trunk".
+pub fn Gist.as_asked(self) -> Gist {
+  things = @options().map(order => order.thing())
+  if things is [some(thing), ..] and things.all(other => other == thing) {
+    return Gist { keywords: [thing.adjective, thing.noun] }
+  }
+
+  self
+}
+
 // Whether these words answer his question about `start`, and aren't a new instruction.
 pub fn Gist.answers(self, start: Gist, room: Room) -> Bool {
   asked = start.options()
   fits = @options().any(order => asked.has(order))
+  asked_about_things = asked.all(order => order.thing() is not none)
   means_a_thing = @points_at is :inside | :thing
 
   // Some words that would be a whole instruction by themselves are an answer all the same.
@@ -176,7 +188,7 @@ pub fn Gist.answers(self, start: Gist, room: Room) -> Bool {
     :look if @points_at == :surroundings => false
     // "Have a look", "describe it", "what is in it?"
     :look | :chat =>
-      asked.any(order => order.thing() is not none and (means_a_thing or @has_verb(order.verb())))
+      asked_about_things and (means_a_thing or asked.any(order => @has_verb(order.verb())))
     :repeat => fits and means_a_thing  // "Say what's in it"
     else => false
   }
