@@ -240,3 +240,9 @@ test "a look is at the room if his question isn't about a thing" {
   start = each("go", "ok", "go upstairs and look around")
   expect choice_after([start, "have a look"]) == :obey(:look)
 }
+
+test "a room can say where the thing is, and not where to go" {
+  expect choice_after(["search", "the kitchen"]) == choice_after(["search the kitchen"])
+  expect choice_after(["search the coat", "the one in the hall", "the best one"])
+    == :obey(:search(:best_coat))
+}
