@@ -180,6 +180,29 @@ test "an instruction's parts add up to it, in any order" {
   }
 }
 
+test "the thing's room can be one of the parts" {
+  set_time_limit(120s)
+  thing = each(Thing.all)
+  here = each(Room.hall, :cellar)
+  for order in orders.all.filter(order => order.thing() == thing) {
+    (verb, room) = (order.verb().name, thing.room.name)
+    expect order_from_parts(here, [verb, room, thing.noun, thing.adjective]) == order
+    expect order_from_parts(here, [verb, thing.noun, "the {room} one", thing.adjective]) == order
+    expect order_from_parts(here, [thing.noun, thing.adjective, "in the {room}", verb]) == order
+  }
+}
+
+test "a room that doesn't answer his question is somewhere to go" {
+  opening = each(openings)
+  for text in ["go kitchen", "back to the kitchen", "through to the kitchen"] {
+    expect choice_after([opening, text]) == :obey(:go(:kitchen))
+  }
+
+  for start in ["go", "ok", "search the coat", "search the tin", "the coffee tin"] {
+    expect choice_after([start, "kitchen"]) == :obey(:go(:kitchen))
+  }
+}
+
 // Lines to say in the kitchen, where it takes a verb, an adjective and a noun to give an order.
 table Step | slot: Size? {
   search   | 0
