@@ -5,6 +5,10 @@
   that the line crackled, but not where, for how many words, or what they were. That counts as
   something he knows. It also lets him ask, and never guess, when a line arrives whole.
 - **What if a line arrives whole but isn't one clear instruction?** He asks, and does nothing.
+- **Is a room's name an answer, or a new instruction to go there?** While he's asking about a thing
+  that could be in that room, it's an answer if it narrows the choice ("search", then "kitchen"), says
+  where the thing is ("the one in the kitchen") or is the room that he's in. Otherwise he walks there,
+  as he always does for "go kitchen" or "to the kitchen".
 - **Does "say that again" replace an unfinished instruction?** Any other whole instruction does. But
   this one has him ask his question again, so the question stays open.
 - **Should a guess use the earlier parts of an instruction?** It doesn't. If an answer crackles and

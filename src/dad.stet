@@ -53,10 +53,16 @@ pub table habit(thing: Thing) -> Verb {
 pub fn Mind.choose(self, heard: Heard) -> Choice {
   spec said = gist_of(heard.words)
 
-  // A plain instruction is obeyed, whatever is on his mind. Only a look, a "say" or small talk can
-  // be something else, and only while he has a question open.
-  claim if said.plain_order(@room) is some(order) {
-    result == :obey(order) or (@unfinished is not none and order is :look | :chat | :repeat)
+  // A plain instruction is obeyed, whatever is on his mind. Only a look, a "say", small talk or a
+  // room with no verb can be something else, and only while he has a question open.
+  claim if said.plain_order(@room) is some(order) and result != :obey(order) {
+    @unfinished is not none
+      and (order is :look | :chat | :repeat or (order is :go(_) and not said.has_verb(:go)))
+  }
+
+  // He acts as soon as a line that's no instruction by itself completes the one he asked about.
+  claim if said.plain_order(@room) is none and @unfinished is some(start) {
+    if said.after(start.as_asked()).plain_order(@room) is some(order) { result == :obey(order) }
   }
 
   // He never guesses at a whole line.

@@ -266,6 +266,7 @@ test "a look is at the room if his question isn't about a thing" {
 
 test "a room can say where the thing is, and not where to go" {
   expect choice_after(["search", "the kitchen"]) == choice_after(["search the kitchen"])
-  expect choice_after(["search the coat", "the one in the hall", "the best one"])
-    == :obey(:search(:best_coat))
+  for answer in ["the one in the hall", "hall"] {
+    expect choice_after(["search the coat", answer, "the best one"]) == :obey(:search(:best_coat))
+  }
 }

@@ -4,9 +4,9 @@ import ./house { Room, Thing }
 import ./line { Word }
 import ./orders { Order, Verb }
 
-// Words that make no difference to an instruction, except as `pointer` says. One that could, such
-// as "out", "from", "other" or "under", mustn't be added, because Dad would then misinterpret a
-// line that he heard whole.
+// Words that make no difference to an instruction that has its verb and names its target. One that
+// could, such as "out", "from", "other" or "under", mustn't be added, because Dad would then
+// misinterpret a line that he heard whole.
 const fillers = """
   a about again an and around at back can carefully could cup dad do does down downstairs for have
   here i in inside into it just key lets make me my need now of ok okay on one passport please put
@@ -52,6 +52,7 @@ pub data Gist {
   keywords: List<Text> = [],  // verbs, rooms and the names of things
   hints: List<Verb> = [],
   points_at: Pointer? = none,  // the last pointer, so "in here" is his surroundings
+  says_to: Bool = false,       // as in "back to the kitchen"
   is_negative: Bool = false,
   strange_word: Text? = none,  // the first that Dad doesn't know
 }
@@ -85,6 +86,7 @@ fn points_inside(words: [Text]) -> Bool {
 
 fn Gist.add(edit self, word: Str) {
   @points_at = pointer(word) else @points_at
+  if word == "to" { @says_to = true }
   if is_keyword(word) {
     @keywords.push_unique(word)
   } else if Verb.all.first_where(verb => verb.has_hint(word)) is some(verb) {
@@ -190,6 +192,9 @@ pub fn Gist.answers(self, start: Gist, room: Room) -> Bool {
     :look | :chat =>
       asked_about_things and (means_a_thing or asked.any(order => @has_verb(order.verb())))
     :repeat => fits and means_a_thing  // "Say what's in it"
+    // "The kitchen" after "search", or "the one in the kitchen"
+    :go(there) if fits and asked_about_things and not @has_verb(:go) and not @says_to =>
+      means_a_thing or there == room or asked.any(order => order.room() != there)
     else => false
   }
 }
