@@ -104,7 +104,8 @@ test "an answer about a thing means what it would with the thing's name in it" {
 
 test "whichever thing he has asked about, a look is a search of it" {
   thing = each(Thing.all)
-  for answer in ["look", "have a look", "look inside", "look in there", "say what's in it"] {
+  looks = ["look", "have a look", "Here, have a look", "what about a look?"]
+  for answer in looks[..] + ["look inside", "look in there", "say what's in it"] {
     expect choice_after([thing.room.name, thing.title(), answer]) == :obey(:search(thing))
   }
 }

@@ -85,6 +85,7 @@ fn points_inside(words: [Text]) -> Bool {
 }
 
 fn Gist.add(edit self, word: Str) {
+  if word == "look" { @points_at = none }  // "What about a look?" isn't "look about".
   @points_at = pointer(word) else @points_at
   if word == "to" { @says_to = true }
   if is_keyword(word) {
