@@ -36,6 +36,22 @@ pub type Call {
   pub readonly greeting: Speech,
   pub readonly exchanges: List<Exchange> = [],
 }
+  // All that Dad knows, and each choice that he has made, comes from what got through to him.
+  claim @mind == mind_after(@exchanges)
+  claim has_his_own_choices(@exchanges)
+
+spec fn mind_after(exchanges: [Exchange]) -> Mind? {
+  last = exchanges.last() else return Mind {}
+  mind = try mind_after(exchanges[..exchanges.size - 1])
+  mind.after(last.instruction.heard())
+}
+
+spec fn has_his_own_choices(exchanges: [Exchange]) -> Bool {
+  every at, exchange in exchanges {
+    mind_after(exchanges[..at]) is some(mind)
+      and exchange.choice == mind.choose(exchange.instruction.heard())
+  }
+}
 
 pub fn Call.new(seed: Int) -> Call {
   var rng = random.new(seed)
@@ -70,8 +86,10 @@ pub fn Call.say(edit self, words: [Word]) -> Exchange {
   instruction = line.transmit(words, room.loss(), edit @rng)
   choice = @mind.listen(instruction.heard())
 
+  @last_report = respond(choice, room, edit @hunt, @last_report)
+
   // He replies from wherever he has got to.
-  reply_text = @respond(choice, room)
+  reply_text = reply_to(choice, @last_report, @exchanges.size)
   reply = line.transmit(line.words_of(reply_text), @mind.room.loss(), edit @rng)
 
   // The battery always lasts until he has finished his reply.
@@ -81,39 +99,53 @@ pub fn Call.say(edit self, words: [Word]) -> Exchange {
   exchange
 }
 
-// A lost word could have been anything, and Dad would have chosen just the same.
-pub proof fn lost_words_make_no_difference(mind: Mind, one: Speech, other: Speech) {
-  require one.heard().words == other.heard().words
-  require one.lost_count() > 0, other.lost_count() > 0
+// The lost words could have been anything, or anywhere in their lines, and Dad would have known
+// and chosen just the same, on that turn and on every later one.
+pub proof fn lost_words_make_no_difference(one: Call, other: Call) {
+  require one.exchanges.size == other.exchanges.size
+  require every at, exchange in one.exchanges {
+    sound_alike(exchange.instruction, other.exchanges[at].instruction)
+  }
 
-  claim mind.choose(one.heard()) == mind.choose(other.heard())
+  claim one.mind == other.mind
+  claim every at, exchange in one.exchanges { exchange.choice == other.exchanges[at].choice }
+
+  prove every n in 0..=one.exchanges.size {
+    mind_after(one.exchanges[..n]) == mind_after(other.exchanges[..n])
+  }
 }
 
-fn Call.respond(edit self, choice: Choice, room: Room) -> Text {
-  report = match choice {
-    :obey(order) => @perform(order, room)
-    :guess(guess) => @perform(guess.order, room)
+spec fn sound_alike(one: Speech, other: Speech) -> Bool {
+  one.heard().words == other.heard().words and (one.lost_count() > 0) == (other.lost_count() > 0)
+}
+
+// All that Dad says on a turn.
+fn reply_to(choice: Choice, report: Str, turn: Size) -> Text {
+  if choice is :guess(_) { "{patter.bluff(turn)} {report}" } else { report }
+}
+
+// Has Dad act on his choice, and returns his report. `room` is where he was when he chose.
+fn respond(choice: Choice, room: Room, edit hunt: Hunt, last_report: Str) -> Text {
+  match choice {
+    :obey(order) => perform(order, room, edit hunt, last_report)
+    :guess(guess) => perform(guess.order, room, edit hunt, last_report)
     :refrain => patter.refraining
     :ask(question) => patter.asking(question)
   }
-
-  @last_report = report
-  if choice is :guess(_) { "{patter.bluff(@exchanges.size)} {report}" } else { report }
 }
 
-// Returns Dad's report. `room` is where he was when he chose the order.
-fn Call.perform(edit self, order: Order, room: Room) -> Text {
+fn perform(order: Order, room: Room, edit hunt: Hunt, last_report: Str) -> Text {
   match order {
     :search(thing) | :tidy(thing) | :fix(thing) if thing.room != room =>
       patter.out_of_reach(thing, room)
-    :search(thing) => patter.searching(thing, @hunt.search(thing))
+    :search(thing) => patter.searching(thing, hunt.search(thing))
     :tidy(thing) => patter.tidying(thing)
     :fix(thing) => patter.fixing(thing)
     :remember(thing) => patter.remembering(thing)
     :go(next) => if next == room { patter.already_there(room) } else { patter.arriving(next) }
     :look => patter.looking(room)
-    :repeat => @last_report
-    :read => patter.reading(@hunt)
+    :repeat => last_report
+    :read => patter.reading(hunt)
     :wait => patter.waiting
     :tea => patter.making_tea
     :chat => patter.chatting(room)

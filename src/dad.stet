@@ -206,3 +206,10 @@ fn bring_up(edit topics: List<Thing>, thing: Thing) {
   topics.insert(0, thing)
   topics.truncate(max_topics)
 }
+
+// What he would know once he had heard this, for claims. To them, it's none if the call panics.
+pub fn Mind.after(self, heard: Heard) -> Mind? {
+  var mind = copy self
+  _ = mind.listen(heard)
+  mind
+}
