@@ -1,6 +1,6 @@
 // One phone call, from hello to the end, with a record of every word.
 import random
-import ./dad { Choice, Mind }
+import ./dad { Choice, Guess, Mind }
 import ./house { Room }
 import ./hunt { Hunt, Trail }
 import ./line { Speech, Word }
@@ -79,7 +79,44 @@ pub fn Call.say(edit self, words: [Word]) -> Exchange {
   claim every at in 0..words.size { result.instruction.words[at].text == words[at] }
   claim @exchanges == old @exchanges + [result] and @greeting == old @greeting
 
-  // The call can't go on for ever.
+  // He does what he chose, and nothing else. He walks only where he chose to go, and searches only
+  // what he chose to, if it's in his room.
+  claim result.room == old @mind.room
+  claim @mind.room == match result.choice.order() {
+    :go(room) => room
+    :tea => Room.kitchen
+    else => result.room
+  }
+
+  claim @hunt == match result.choice.order() {
+    :search(thing) if thing.room == result.room => (old @hunt).after(thing)
+    else => old @hunt
+  }
+
+  // His report is about what he did, or is the question that he chose to ask.
+  claim @last_report == match result.choice {
+    :refrain => patter.refraining
+    :ask(question) => patter.asking(question)
+    :obey(order) | :guess(Guess { order, .. }) => match order {
+      :search(thing) if thing.room == result.room =>
+        patter.searching(thing, (old @hunt).find_in(thing))
+      :tidy(thing) if thing.room == result.room => patter.tidying(thing)
+      :fix(thing) if thing.room == result.room => patter.fixing(thing)
+      :search(thing) | :tidy(thing) | :fix(thing) => patter.out_of_reach(thing, result.room)
+      :remember(thing) => patter.remembering(thing)
+      :go(room) if room == result.room => patter.already_there(room)
+      :go(room) => patter.arriving(room)
+      :look => patter.looking(result.room)
+      :repeat => old @last_report
+      :read => patter.reading(old @hunt)
+      :wait => patter.waiting
+      :tea => patter.making_tea
+      :chat => patter.chatting(result.room)
+    }
+  }
+
+  // The turn costs what it should, so the call can't go on for ever.
+  claim @battery == max(old @battery - words.size - seconds_for(result.choice.order()), 0)
   claim @battery < old @battery
 
   room = @mind.room

@@ -122,3 +122,23 @@ test "how you talk to him matters" {
   nagging = wins_in_100((order, _) => "{order.title()} ".repeat(5))
   expect (careful, plain, wordy, nagging) == (100, 93, 7, 0)
 }
+
+// The claims say which of his lines he uses, and this checks that its words tell you so.
+test "his report names what he did, and what he did it to" {
+  order = each(orders.all)
+  var hunt = Call(1).hunt
+  report = perform(order, order.room() else :hall, edit hunt, "")
+  for thing in Thing.all {
+    if order != :look {
+      expect report.contains(thing.title()) == (order.thing() == thing)
+    }
+  }
+
+  expect report.contains("I've tidied") == (order is :tidy(_))
+  expect report.contains("I've fixed") == (order is :fix(_))
+  if order is :go(room) {
+    for text in [report, patter.arriving(room)] {
+      expect Room.all.filter(other => text.contains("in the {other.name}")) == [room]
+    }
+  }
+}

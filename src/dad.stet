@@ -167,6 +167,12 @@ pub fn Mind.listen(edit self, heard: Heard) -> Choice {
     else => old @room
   }
 
+  // He remembers having done what he chose, if it was at hand, and nothing that he didn't do.
+  claim every order: Order {
+    @done.has(order)
+      == ((old @done).has(order) or (result.order() == order and order.is_at_hand(old @room)))
+  }
+
   // He remembers exactly what he has asked about, even if he repeats the question, and forgets it
   // when he does anything else.
   claim if result is :ask(:which(options)) {

@@ -39,11 +39,39 @@ pub fn Hunt.new(trail: Trail) -> Hunt { Hunt { trail, clue: trail.first_note } }
 
 pub fn Hunt.has_passport(self) -> Bool { @has_key and @has_strongbox }
 
+// What he would find if he searched the thing now.
+pub spec fn Hunt.find_in(self, thing: Thing) -> Find {
+  Trail { first_note, second_note, key, strongbox } = @trail
+  if (thing == key and @has_strongbox) or (thing == strongbox and @has_key) { return :passport }
+  if thing == strongbox { return :strongbox }
+  if thing == key { return :key(strongbox) }
+  if thing == second_note { return :second_note(key) }
+  if thing == first_note { :first_note(second_note) } else { :nothing }
+}
+
+// The hunt once he has searched the thing, for claims.
+pub fn Hunt.after(self, thing: Thing) -> Hunt {
+  var hunt = copy self
+  _ = hunt.search(thing)
+  hunt
+}
+
 pub fn Hunt.search(edit self, thing: Thing) -> Find {
   // No search, however wrong, moves anything or loses what he has.
   claim @trail == old @trail
   claim @has_key == (old @has_key or thing == @trail.key)
   claim @has_strongbox == (old @has_strongbox or thing == @trail.strongbox)
+  claim result == (old self).find_in(thing)
+
+  // The clue moves on only to where the note that he has just found leads, and always does if he
+  // followed it. So it's never anything that he hasn't had in front of him to read out.
+  claim if thing == old @clue or @clue != old @clue {
+    result == :passport
+      or (result is :first_note(next) | :second_note(next) | :key(next) and next == @clue)
+  }
+
+  // He finds the passport at the moment when he has both the key and the strongbox.
+  claim if not (old self).has_passport() { (result == :passport) == @has_passport() }
 
   if thing == @trail.first_note {
     if @clue == thing { @clue = @trail.second_note }

@@ -19,9 +19,13 @@ test "he says what's missing from an instruction" {
 }
 
 test "a note gives what's kept in the next place, and not the place" {
-  find = each(Find.first_note(:big_trunk), :second_note(:big_trunk), :key(:big_trunk))
-  report = searching(:oak_chest, find)
-  expect report.contains("Christmas lights") and not report.contains("trunk")
+  next = each(Thing.all)
+  here = if next.room == :bedroom { Thing.top_drawer } else { :oak_chest }
+  for find in [Find.first_note(next), :second_note(next), :key(next)] {
+    report = searching(here, find)
+    expect Thing.all.filter(thing => report.contains(thing.contents)) == [next]
+    expect not report.contains(next.noun)
+  }
 }
 
 expect looking(:loft)
