@@ -54,6 +54,11 @@ spec fn has_his_own_choices(exchanges: [Exchange]) -> Bool {
 }
 
 pub fn Call.new(seed: Int) -> Call {
+  // The record starts with all of his greeting, which gives the first clue.
+  claim result.last_report == patter.greeting(result.hunt.trail.first_note)
+  claim result.greeting.is_record_of(line.words_of(result.last_report))
+  claim result.exchanges.is_empty()
+
   var rng = random.new(seed)
   hunt = Hunt(Trail.lay(edit rng))
   last_report = patter.greeting(hunt.clue)
@@ -74,9 +79,18 @@ pub fn Call.say(edit self, words: [Word]) -> Exchange {
   // His choice comes from what he knew and what got through.
   claim result.choice == (old @mind).choose(result.instruction.heard())
 
-  // Every word goes on the record, and the record is never changed.
-  claim result.instruction.words.size == words.size
-  claim every at in 0..words.size { result.instruction.words[at].text == words[at] }
+  // Every word of yours and of his goes on the record, and the record is never changed. All that he
+  // says is his report, after a bluff if he guessed.
+  claim result.instruction.is_record_of(words)
+  claim result.reply.is_record_of(
+    line.words_of(
+      if result.choice is :guess(_) {
+        "{patter.bluff(old @exchanges.size)} {@last_report}"
+      } else {
+        @last_report
+      }
+    )
+  )
   claim @exchanges == old @exchanges + [result] and @greeting == old @greeting
 
   // He does what he chose, and nothing else. He walks only where he chose to go, and searches only

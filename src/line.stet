@@ -9,6 +9,16 @@ pub type Word = Text where not it.is_empty() and not it.has('[') and not it.has(
 
 // Splits text at its spaces. Punctuation stays with its word, and is lost with it.
 pub fn words_of(text: Str) -> List<Word> {
+  // No word is dropped, and only square brackets and characters that are unsafe to print change.
+  spec pieces = unicode.words(text)
+  claim result.size == pieces.size
+  claim every at, piece in pieces {
+    result[at] == piece
+      or piece.has('[')
+      or piece.has(']')
+      or piece.chars.remaining().any(c => c.is_unsafe_to_print())
+  }
+
   unicode.words(text).map(word => {
     Word(printf.replace_control_chars(word).replace("[", "(").replace("]", ")"))
   })
@@ -19,13 +29,17 @@ pub data SentWord { text: Word, is_lost: Bool }
 // All that someone said in one turn, and what became of each word.
 pub data Speech { words: List<SentWord> }
 
+// Whether it holds just these words, in order, whatever became of them.
+pub spec fn Speech.is_record_of(self, said: [Word]) -> Bool {
+  @words.size == said.size and every at in 0..said.size { @words[at].text == said[at] }
+}
+
 // What comes out at the other end. It has no trace of which words were lost, or how many.
 pub data Heard { words: List<Word>, crackled: Bool }
 
 pub fn transmit(words: [Word], loss: Percent, edit rng: random.Rng) -> Speech {
   // The line only loses words. It never changes, adds or reorders them.
-  claim result.words.size == words.size
-  claim every at in 0..words.size { result.words[at].text == words[at] }
+  claim result.is_record_of(words)
   claim if loss == 0 {
     every word in result.words { not word.is_lost }
   }

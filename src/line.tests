@@ -6,6 +6,16 @@ test "any text can be split into words" (text: Text) {
   expect words_of(text).all(word => not word.has(' '))
 }
 
+test "splitting text drops nothing but its spaces" (text: Text) {
+  kept = text.char_list().filter(c => not c.is_space()).map(c => match c {
+    '[' => '('
+    ']' => ')'
+    else => if c.is_unsafe_to_print() { '\u{fffd}' } else { c }
+  })
+
+  expect words_of(text).join("").char_list() == kept
+}
+
 test "one speech, as it's heard and as it's written down" {
   speech = Speech {
     words: [

@@ -1,5 +1,7 @@
 // These tests run the real main on a simulated machine.
 import server/scenarios { becomes_true, run_command, start_command }
+import ./house { Room }
+import ./orders { Order }
 
 fn with_game(scene: fn()) { scenarios.run(main, autostart: false, scene) }
 
@@ -47,6 +49,38 @@ test "any input at all is survived" (input: List<u8>) with scenarios {
 
 test "a seed has to be a number" with scenarios {
   with_game(() => { expect run_command("--seed x").exit_code == 2 })
+}
+
+// The words of each speech by `who` in some printed text, with its wrapped rows joined up.
+fn speeches_in(printed: Str, who: Str) -> List<List<Text>> {
+  rows = printed.replace("\n     (signal", "\n(signal").replace("\n     ", " ")
+  rows.lines()
+    .filter_map(row => row.strip_prefix("{who}: "))
+    .map(row => row.words().map(word => "{word}"))
+}
+
+// Few enough that the battery lasts, even if he makes tea every time.
+type Script = List<Order> where it.size <= 5
+
+test "the printed transcript agrees with what was typed and with what was on the screen" (
+  seed: u16,
+  room: Room,
+  script: Script,
+) with scenarios {
+  typed = ["{room.name}"] + script.map(order => "Dad, {order.title()}!")
+  with_game(() => {
+    printed = run_command("--seed {seed}", input: typed.join("\n")).stdout
+    (live, some(page)) = printed.cut_text("THE CALL, FROM BOTH ENDS") else panic("no transcript")
+    his = speeches_in(page, "Dad")
+    as_heard = his.map(
+      words => words.map(word => if word.starts_with("[") { "~~~" } else { word }).join(" ")
+    )
+    expect speeches_in(live, "Dad").map(words => words.join(" ")) == as_heard
+
+    yours = speeches_in(page, "You").map(words => words.join(" ").replace("[", "").replace("]", ""))
+    expect his.size == yours.size + 1
+    expect yours == if live.contains("He's got his passport") { typed[..yours.size] } else { typed }
+  })
 }
 
 const best_coat_searched = "Nothing in the best coat but wedding confetti. No passport."
