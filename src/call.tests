@@ -1,5 +1,6 @@
 import ./house { Thing }
 import ./orders
+import ./phrasebook { Phrase }
 
 fn Call.tell(edit self, text: Str) -> Exchange { @say(line.words_of(text)) }
 
@@ -50,11 +51,12 @@ test "each direction uses the signal where Dad is at that moment" {
 
 test "in any call, an instruction that arrives whole is the one he follows" (
   seed: Int,
-  script: List<Order>,
+  script: List<(Order, Phrase?)>,
 ) {
   var call = Call(seed)
-  for order in script {
-    words = line.words_of(order.title())
+  for (titled, phrase) in script {
+    order = phrase?.order else titled
+    words = line.words_of(phrase?.text() else titled.title())
     if call.ending() is not none or not call.has_time_for(words) { break }
     exchange = call.say(words)
     if exchange.instruction.lost_count() == 0 { expect exchange.choice == :obey(order) }

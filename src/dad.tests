@@ -1,4 +1,5 @@
 import ./line
+import ./phrasebook { Phrase, phrasings }
 
 // A ~ stands for a word that was lost.
 fn hear(text: Str) -> Heard {
@@ -21,13 +22,44 @@ test "an instruction heard whole is obeyed, whatever is on his mind" (mind: Mind
   expect mind.choose(hear(order.title())) == :obey(order)
 }
 
-test "he completes every fragment of an instruction" (mind: Mind, order: Order, mask: u8) {
-  words = line.words_of(order.title())
+// The words that are left when the mask has picked some out.
+fn fragment(text: Str, mask: u16) -> List<line.Word> {
   var kept = List<line.Word>()
-  for at, word in words {
-    if ((mask >> at) & 1) == 0 { kept.push(word) }
+  for at, word in line.words_of(text) {
+    if ((mask >> (at % 16)) & 1) == 0 { kept.push(word) }
   }
 
+  kept
+}
+
+// Part of a phrase, which was either all that you said or all that got through.
+data Scrap { phrase: Phrase, mask: u16, crackled: Bool }
+
+type Conversation = List<Scrap> where it.size <= 6
+
+// Unlike a Mind that's drawn at random, this one often has a real question open.
+fn mind_after(conversation: Conversation) -> Mind {
+  var mind = Mind {}
+  for scrap in conversation {
+    words = fragment(scrap.phrase.text(), scrap.mask)
+    _ = mind.listen(Heard { words, crackled: scrap.crackled })
+  }
+
+  mind
+}
+
+test "after any conversation, an instruction heard whole is obeyed however it's put" (
+  conversation: Conversation,
+  opening: u8,
+  phrase: Phrase,
+) {
+  var mind = mind_after(conversation)
+  if openings.get(opening % 32) is some(text) { _ = mind.listen(hear(text)) }
+  expect (phrase.text(), mind.choose(hear(phrase.text()))) == (phrase.text(), :obey(phrase.order))
+}
+
+test "he completes every fragment of an instruction" (mind: Mind, order: Order, mask: u8) {
+  kept = fragment(order.title(), mask)
   expect mind.choose(Heard { words: kept, crackled: true }).order() is not none
 }
 
@@ -149,6 +181,12 @@ test "a whole new instruction is obeyed, whatever he has asked" {
   opening = each(openings)
   for order in orders.all {
     expect choice_after([opening, order.title()]) == :obey(order)
+  }
+
+  for order in orders.all.filter(order => order.thing() is none or order.thing() == :best_coat) {
+    for text in phrasings(order) {
+      expect (opening, text, choice_after([opening, text])) == (opening, text, :obey(order))
+    }
   }
 
   for text in ["hold it", "say it again", "read it", "try the loft", "where are you?"] {

@@ -1,10 +1,21 @@
 import ./line
+import ./phrasebook { Manner, phrasings }
 
 fn meaning(text: Str, room: Room) -> Order? { gist_of(line.words_of(text)).plain_order(room) }
 
 test "every order is understood in every room" {
   room = each(Room.all)
   for order in orders.all { expect meaning(order.title(), room) == order }
+}
+
+test "every way to put every order is understood" {
+  set_time_limit(120s)
+  manner = each(Manner.all)
+  for order in orders.all {
+    for phrase in phrasings(order).map(phrase => manner.say(phrase)) {
+      expect (phrase, meaning(phrase, :hall)) == (phrase, order)
+    }
+  }
 }
 
 test "an order can be put in many ways" {
