@@ -42,6 +42,8 @@
   "don't", a word that he has to ask about, or words that contradict each other.
 - "Look" with "in", "inside", "into" or "through" after it is "search", unless it's about the room, as
   in "look in here". "Look around" and "what do you see" describe the room, whatever he has asked.
+- "Love" never changes which instruction a line gives, though he may have to ask. "Say what's in it"
+  means "what's in it?".
 - A bare "look" or "have a look" is an answer if he's asking about a thing that you could want
   searched. Otherwise it describes the room.
 - While he's asking about a thing, "describe it" and "what is in it?" mean that thing, and get the

@@ -157,6 +157,8 @@ const openings: List<Text> = [
   "the big trunk",
   "burn it",
   "loft cellar",
+  "say hello",
+  "find it, love",
 ]
 
 test "looking inside is searching it, whatever he has asked" {
@@ -308,4 +310,27 @@ test "a room can say where the thing is, and not where to go" {
   for answer in ["the one in the hall", "hall"] {
     expect choice_after(["search the coat", answer, "the best one"]) == :obey(:search(:best_coat))
   }
+}
+
+test "calling him love doesn't turn a line into small talk" {
+  for text in ["find the passport", "what's in it", "search", "go", "the best coat"] {
+    expect (text, choice_after(["{text}, love"]).order()) == (text, none)
+  }
+
+  expect choice_after(["find the passport, love", "the best coat"]) == :obey(:search(:best_coat))
+  expect choice_after(["what, love?"]) == :obey(:repeat)
+  for order in orders.all {
+    for text in phrasings(order) {
+      expect (text, choice_after(["{text}, love"]).order() else order) == (text, order)
+    }
+  }
+}
+
+test "asking him to say what's in a thing isn't asking him to repeat himself" {
+  opening = each(openings)
+  for text in ["what's in it", "what's there"] {
+    expect choice_after([opening, "say {text}"]) == choice_after([opening, text])
+  }
+
+  expect choice_after([opening, "what's that you say?"]) == :obey(:repeat)
 }

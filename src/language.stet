@@ -64,18 +64,29 @@ fn is_keyword(word: Str) -> Bool {
 }
 
 pub fn gist_of(words: [Word]) -> Gist {
-  bare_words = words.map(word => bare(word)).filter(word => not word.is_empty())
-  if puzzled_noises.has(bare_words.filter(word => word != "dad").join(" ")) {
-    return Gist { keywords: ["repeat"] }
-  }
-
   var gist = Gist {}
-  for at, word in bare_words {
-    is_search = word == "look" and points_inside(bare_words[at + 1..])
-    gist.add(if is_search { "search" } else { usual_word(word) })
+  for word in usual_words(words) { gist.add(word) }
+  gist
+}
+
+// The line in Dad's own words, each of which means the same wherever it comes.
+pub fn usual_words(words: [Word]) -> List<Text> {
+  bare_words = words.map(word => bare(word)).filter(word => not word.is_empty())
+  if puzzled_noises.has(bare_words.filter(word => word is not "dad" | "love").join(" ")) {
+    return ["repeat"]
   }
 
-  gist
+  var usual = List<Text>()
+  for at, word in bare_words { usual.push(word_in_context(word, bare_words[at + 1..])) }
+  usual
+}
+
+fn word_in_context(word: Str, rest: [Text]) -> Text {
+  match word {
+    "look" if points_inside(rest) => "search"
+    "say" if rest.first_where(next => next != word) == "whats" => "whats"  // "Say what's in it"
+    else => usual_word(word)
+  }
 }
 
 // True of "in it", but not of "in here" or "around inside", which could be the room.
@@ -133,6 +144,8 @@ pub fn Gist.states(self, order: Order) -> Bool {
     @has_room(room) and (@has_verb(:go) or @hints.is_empty())  // A room's name is enough.
   } else if order.thing() is some(thing) {
     @has_verb(order.verb()) and @keywords.any(word => thing.is_called(word))
+  } else if order == :chat and @keywords.is_empty() {
+    @has_verb(:chat) and not @has_verb(:search)  // "Find it, love" isn't small talk.
   } else {
     @has_verb(order.verb())
   }
@@ -192,7 +205,7 @@ pub fn Gist.answers(self, start: Gist, room: Room) -> Bool {
     // "Have a look", "describe it", "what is in it?"
     :look | :chat =>
       asked_about_things and (means_a_thing or asked.any(order => @has_verb(order.verb())))
-    :repeat => fits and means_a_thing  // "Say what's in it"
+    :repeat => fits and asked_about_things and means_a_thing  // "What's it say?"
     // "The kitchen" after "search", or "the one in the kitchen"
     :go(there) if fits and asked_about_things and not @has_verb(:go) and not @says_to =>
       means_a_thing or there == room or asked.any(order => order.room() != there)
