@@ -7,8 +7,12 @@
 - **What if a line arrives whole but isn't one clear instruction?** He asks, and does nothing.
 - **Is a room's name an answer, or a new instruction to go there?** While he's asking about a thing
   that could be in that room, it's an answer if it narrows the choice ("search", then "kitchen"), says
-  where the thing is ("the one in the kitchen") or is the room that he's in. Otherwise he walks there,
-  as he always does for "go kitchen" or "to the kitchen".
+  where the thing is ("the one in the kitchen") or is the room that he's in. "The one in the kitchen"
+  is an answer even if there's none there, and then he says that you've lost him. Otherwise he walks
+  there, as he always does for "go kitchen" or "to the kitchen".
+- **Is "the kettle" an answer to "fix what?", or an order to make tea?** It's an answer, as "the note"
+  and "the clue" are, and you lose him as you would with "fix the kettle". "Put the kettle on" and
+  "read the note" are always instructions.
 - **Does "say that again" replace an unfinished instruction?** Any other whole instruction does. But
   this one has him ask his question again, so the question stays open.
 - **Should a guess use the earlier parts of an instruction?** It doesn't. If an answer crackles and

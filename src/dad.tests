@@ -334,3 +334,24 @@ test "asking him to say what's in a thing isn't asking him to repeat himself" {
 
   expect choice_after([opening, "what's that you say?"]) == :obey(:repeat)
 }
+
+test "an answer that he can't use isn't taken for another instruction" {
+  for (start, answer) in [
+    ("fix", "the kettle"),
+    ("search", "note, Dad"),
+    ("tidy", "just that clue please"),
+    ("search the coat", "the one in the kitchen"),
+    ("the best coat", "the loft one"),
+  ] {
+    expect (answer, choice_after([start, answer])) == (answer, :ask(:muddle))
+    expect choice_after(["{start} {answer}"]) == :ask(:muddle)
+  }
+}
+
+test "those words still give an instruction when they can't be the answer" {
+  expect choice_after(["the kettle"]) == :obey(:tea)
+  expect choice_after(["search the coat", "the note"]) == :obey(:read)
+  expect choice_after(["search", "~ the note"]).order() == :read
+  expect choice_after(["search the coat", "up into the loft"]) == :obey(:go(:loft))
+  expect choice_after(["go", "the kitchen one"]) == :obey(:go(:kitchen))
+}

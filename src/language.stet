@@ -52,7 +52,7 @@ pub data Gist {
   keywords: List<Text> = [],  // verbs, rooms and the names of things
   hints: List<Verb> = [],
   points_at: Pointer? = none,  // the last pointer, so "in here" is his surroundings
-  says_to: Bool = false,       // as in "back to the kitchen"
+  fillers: List<Text> = [],    // which only help to tell an answer from a new instruction
   is_negative: Bool = false,
   strange_word: Text? = none,  // the first that Dad doesn't know
 }
@@ -98,14 +98,15 @@ fn points_inside(words: [Text]) -> Bool {
 fn Gist.add(edit self, word: Str) {
   if word == "look" { @points_at = none }  // "What about a look?" isn't "look about".
   @points_at = pointer(word) else @points_at
-  if word == "to" { @says_to = true }
   if is_keyword(word) {
     @keywords.push_unique(word)
   } else if Verb.all.first_where(verb => verb.has_hint(word)) is some(verb) {
     @hints.push_unique(verb)
   } else if negatives.words().has(word) {
     @is_negative = true
-  } else if not fillers.words().has(word) and @strange_word is none {
+  } else if fillers.words().has(word) {
+    @fillers.push_unique(word)
+  } else if @strange_word is none {
     @strange_word = word
   }
 }
@@ -206,9 +207,21 @@ pub fn Gist.answers(self, start: Gist, room: Room) -> Bool {
     :look | :chat =>
       asked_about_things and (means_a_thing or asked.any(order => @has_verb(order.verb())))
     :repeat => fits and asked_about_things and means_a_thing  // "What's it say?"
-    // "The kitchen" after "search", or "the one in the kitchen"
-    :go(there) if fits and asked_about_things and not @has_verb(:go) and not @says_to =>
-      means_a_thing or there == room or asked.any(order => order.room() != there)
+    // "The one in the kitchen", even if there's none there, or "the kitchen" after "search"
+    :go(there) if asked_about_things and not @has_verb(:go) and not @fillers.has("to") =>
+      @fillers.has("one")
+        or (fits and (means_a_thing or there == room or asked.any(order => order.room() != there)))
+    // "The kettle" after "fix what?"
+    :read | :tea => asked_about_things
+      and @is_bare_object()
+      and Thing.all.all(thing => asked.any(order => order.thing() == thing))
     else => false
   }
+}
+
+// True of "the kettle", but not of "put the kettle on".
+pub fn Gist.is_bare_object(self) -> Bool {
+  @keywords.all(word => word is "note" | "clue" | "kettle")
+    and @hints.all(verb => verb == :chat)
+    and @fillers.all(word => word is "the" | "that" | "your" | "just" | "ok" | "please" | "dad")
 }
