@@ -2,6 +2,7 @@
 import ./house { Room, Thing }
 import ./language { Gist, gist_of }
 import ./line { Heard }
+import ./meaning { means }
 import ./orders { Order, Verb }
 
 const max_topics = 3
@@ -51,29 +52,40 @@ pub table habit(thing: Thing) -> Verb {
 }
 
 pub fn Mind.choose(self, heard: Heard) -> Choice {
-  spec said = gist_of(heard.words)
+  spec said = language.usual_words(heard.words)
+  spec line = gist_of(heard.words)
 
-  // A plain instruction is obeyed, whatever is on his mind. Only a look, a "say", small talk or a
-  // room with no verb can be something else, and only while he has a question open.
-  claim if said.plain_order(@room) is some(order) and result != :obey(order) {
-    @unfinished is not none
-      and (order is :look | :chat | :repeat or (order is :go(_) and not said.has_verb(:go)))
+  // With no question open, he obeys the order that the words mean, and no other.
+  claim if @unfinished is none {
+    every order: Order { (result == :obey(order)) == means(said, order, @room) }
+  }
+
+  // With one open, only a look, a "say", small talk, a room with no verb or a bare "the kettle" can
+  // be something else.
+  claim every order: Order {
+    if means(said, order, @room) and result != :obey(order) {
+      order is :look | :chat | :repeat
+        or (order is :go(_) and not meaning.says(said, :go))
+        or (order is :read | :tea and line.is_bare_object())
+    }
   }
 
   // He acts as soon as a line that's no instruction by itself completes the one he asked about.
-  claim if said.plain_order(@room) is none and @unfinished is some(start) {
-    if said.after(start.as_asked()).plain_order(@room) is some(order) { result == :obey(order) }
+  claim if line.plain_order(@room) is none and @unfinished is some(start) {
+    if line.after(start.as_asked()).plain_order(@room) is some(order) { result == :obey(order) }
   }
 
   // He never guesses at a whole line.
   claim if not heard.crackled { result is not :guess(_) }
 
-  // He never does anything that goes against a keyword, or anything at all after a "don't".
-  claim if result.order() is some(order) {
-    not said.is_negative and every word in said.keywords { language.belongs_to(word, order) }
-  }
+  // He holds back if and only if he hears a "don't", and never goes against a verb, room or name.
+  claim (result == :refrain) == any word in said { word is "dont" | "not" | "never" }
+  claim if result.order() is some(order) { meaning.agrees_with(said, order) }
 
   gist = gist_of(heard.words)
+  proof meaning.plain_order_is_the_meaning(gist, said, @room)
+  prove every order: Order { gist.allows(order) == meaning.agrees_with(said, order) }
+  prove gist.has_verb(:go) == meaning.says(said, :go)
   if gist.is_negative { return :refrain }
 
   instruction = @instruction_so_far(gist)

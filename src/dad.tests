@@ -124,7 +124,7 @@ test "on a clear line he asks, and takes the answer" {
 test "an answer about a thing means what it would with the thing's name in it" {
   set_time_limit(120s)
   verb = each(Verb.search, :tidy, :fix, :remember, :look, :chat)
-  for word in verb.words.words().list() + verb.hints.words().list() {
+  for word in verb.words + verb.hints() {
     for phrase in ["_", "at _", "in _", "through _", "around inside _", "in _, love"] {
       answer = "{word} {phrase}"
       in_one_line = choice_after([answer.replace("_", "the best coat")])

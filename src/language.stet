@@ -2,6 +2,7 @@
 import unicode
 import ./house { Room, Thing }
 import ./line { Word }
+import ./meaning
 import ./orders { Order, Verb }
 
 // Words that make no difference to an instruction that has its verb and names its target. One that
@@ -38,9 +39,6 @@ table pointer(word: Str) -> Pointer? {
   else                                    => none
 }
 
-// Lines that mean "repeat" only when they're all that's said.
-const puzzled_noises: List<Text> = ["again", "come again", "what", "sorry", "eh"]
-
 // Drops capitals, apostrophes and the punctuation around a word.
 fn bare(word: Str) -> Text {
   trimmed = unicode.trim_where(word, unicode.is_punctuation_or_symbol)
@@ -63,22 +61,63 @@ fn is_keyword(word: Str) -> Bool {
     or Thing.all.any(thing => thing.is_called(word))
 }
 
+pub type Kind = keyword | hint(Verb) | negative | filler | strange
+
+pub fn kind_of(word: Str) -> Kind {
+  // No verb, room or name is ever passed over.
+  claim every order: Order {
+    if belongs_to(word, order) { result == :keyword }
+  }
+
+  // Nor is a "don't".
+  claim (result == :negative) == (word is "dont" | "not" | "never")
+
+  if is_keyword(word) { return :keyword }
+  if Verb.all.first_where(verb => verb.has_hint(word)) is some(verb) { return :hint(verb) }
+  if negatives.words().has(word) { return :negative }
+  if fillers.words().has(word) { :filler } else { :strange }
+}
+
 pub fn gist_of(words: [Word]) -> Gist {
+  claim meaning.sums_up(result, usual_words(words))
+
+  said = usual_words(words)
   var gist = Gist {}
-  for word in usual_words(words) { gist.add(word) }
+  for at, word in said {
+    invariant meaning.sums_up(gist, said[..at])
+
+    gist.add(word)
+  }
+
   gist
 }
 
 // The line in Dad's own words, each of which means the same wherever it comes.
 pub fn usual_words(words: [Word]) -> List<Text> {
-  bare_words = words.map(word => bare(word)).filter(word => not word.is_empty())
-  if puzzled_noises.has(bare_words.filter(word => word is not "dad" | "love").join(" ")) {
-    return ["repeat"]
+  // Unless it's all a puzzled noise, each word keeps its place, and only two depend on the others.
+  spec typed = words.map(word => bare(word)).filter(word => not word.is_empty())
+  claim if is_puzzled_noise(typed) {
+    result == ["repeat"]
+  } else {
+    result.size == typed.size and every at, word in typed {
+      result[at] == usual_word(word) or (word, result[at]) is ("look", "search") | ("say", "whats")
+    }
   }
 
-  var usual = List<Text>()
-  for at, word in bare_words { usual.push(word_in_context(word, bare_words[at + 1..])) }
-  usual
+  // A "don't" is never dropped, and never made up.
+  claim (any word in result { word is "dont" | "not" | "never" })
+    == any word in words { bare(word) is "dont" | "not" | "never" }
+
+  bare_words = words.map(word => bare(word)).filter(word => not word.is_empty())
+  if is_puzzled_noise(bare_words) { return ["repeat"] }
+
+  List.filled_by(bare_words.size, at => word_in_context(bare_words[at], bare_words[at + 1..]))
+}
+
+// These mean "repeat" only when they're all that's said.
+fn is_puzzled_noise(words: [Text]) -> Bool {
+  words.filter(word => word is not "dad" | "love") is ["again" | "what" | "sorry" | "eh"]
+    | ["come", "again"]
 }
 
 fn word_in_context(word: Str, rest: [Text]) -> Text {
@@ -98,16 +137,12 @@ fn points_inside(words: [Text]) -> Bool {
 fn Gist.add(edit self, word: Str) {
   if word == "look" { @points_at = none }  // "What about a look?" isn't "look about".
   @points_at = pointer(word) else @points_at
-  if is_keyword(word) {
-    @keywords.push_unique(word)
-  } else if Verb.all.first_where(verb => verb.has_hint(word)) is some(verb) {
-    @hints.push_unique(verb)
-  } else if negatives.words().has(word) {
-    @is_negative = true
-  } else if fillers.words().has(word) {
-    @fillers.push_unique(word)
-  } else if @strange_word is none {
-    @strange_word = word
+  match kind_of(word) {
+    :keyword => @keywords.push_unique(word)
+    :hint(verb) => @hints.push_unique(verb)
+    :negative => @is_negative = true
+    :filler => @fillers.push_unique(word)
+    :strange => if @strange_word is none { @strange_word = word }
   }
 }
 
@@ -161,15 +196,17 @@ fn Gist.readings(self, room: Room) -> List<Order> {
 
 // The order that the words give to someone in this room, if they give exactly one.
 pub fn Gist.plain_order(self, room: Room) -> Order? {
-  claim if result is some(order) { @states(order) }
-
-  // The words don't state anything else that he could do where he is.
-  claim if result is some(order) {
-    every other in orders.all {
-      if @states(other) and other.is_at_hand(room) { other == order }
-    }
+  // It's the only one that they state, or the only one of those that he could do where he is.
+  claim every order: Order {
+    (result == order)
+      == (@states(order) and every other: Order {
+        if other != order and @states(other) {
+          order.is_at_hand(room) and not other.is_at_hand(room)
+        }
+      })
   }
 
+  proof orders.all_has_each_once()
   [only] = @readings(room) else return none
   only
 }

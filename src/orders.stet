@@ -3,23 +3,31 @@ import ./house { Room, Thing }
 
 // A verb's `words` rule out every verb that lacks them. Its `hints` give way to another verb, as
 // "go" does in "go and search the biscuit tin".
-pub table Verb | words: Str                                   | hints: Str {
-  go           | "try"                                        | "go walk head come get climb return move"
-  search       | "search open check look try rummage examine" | "find whats"
-  tidy         | "tidy sort clean"                            | ""
-  fix          | "fix mend repair"                            | ""
-  remember     | "remember"                                   | ""
-  look         | "look see describe"                          | ""
-  repeat       | "repeat pardon breaking hear cant didnt"     | "say"
-  read         | "read note clue"                             | ""
-  wait         | "wait stop stay hold hang no"                | ""
-  tea          | "tea kettle cuppa"                           | ""
-  chat         | "is are how where"                           | "hello hi love thanks thank"
+pub table Verb | words: [Str] {
+  go           | ["try"]
+  search       | ["search", "open", "check", "look", "try", "rummage", "examine"]
+  tidy         | ["tidy", "sort", "clean"]
+  fix          | ["fix", "mend", "repair"]
+  remember     | ["remember"]
+  look         | ["look", "see", "describe"]
+  repeat       | ["repeat", "pardon", "breaking", "hear", "cant", "didnt"]
+  read         | ["read", "note", "clue"]
+  wait         | ["wait", "stop", "stay", "hold", "hang", "no"]
+  tea          | ["tea", "kettle", "cuppa"]
+  chat         | ["is", "are", "how", "where"]
 }
 
-pub fn Verb.has_word(self, word: Str) -> Bool { @words.words().has(word) }
+pub table Verb.hints(self) -> [Str] {
+  :go     => ["go", "walk", "head", "come", "get", "climb", "return", "move"]
+  :search => ["find", "whats"]
+  :repeat => ["say"]
+  :chat   => ["hello", "hi", "love", "thanks", "thank"]
+  else    => []
+}
 
-pub fn Verb.has_hint(self, word: Str) -> Bool { @hints.words().has(word) }
+pub fn Verb.has_word(self, word: Str) -> Bool { @words.has(word) }
+
+pub fn Verb.has_hint(self, word: Str) -> Bool { @hints().has(word) }
 
 pub type Order =
   | go(Room)
@@ -40,6 +48,12 @@ pub const all: List<Order> = Room.all.map(room => Order.go(room))
   + Thing.all.map(thing => Order.fix(thing))
   + Thing.all.map(thing => Order.remember(thing))
   + [Order.look, :repeat, :read, :wait, :tea, :chat]
+
+pub proof fn all_has_each_once() {
+  claim every order: Order { all.count_of(order) == 1 }
+  claim every order: Order { all.has(order) }
+  claim all.all_distinct(order => order)
+}
 
 pub fn Order.verb(self) -> Verb {
   match self {
