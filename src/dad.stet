@@ -1,4 +1,6 @@
 // How Dad decides what to do. He's given only what he heard, and uses no random numbers.
+part dad_promises
+
 import ./house { Room, Thing }
 import ./language { Gist, gist_of }
 import ./line { Heard }
@@ -53,26 +55,18 @@ pub table habit(thing: Thing) -> Verb {
 
 pub fn Mind.choose(self, heard: Heard) -> Choice {
   spec said = language.usual_words(heard.words)
-  spec line = gist_of(heard.words)
 
-  // With no question open, he obeys the order that the words mean, and no other.
-  claim if @unfinished is none {
+  // He obeys the order that the words mean, and no other, unless they could answer his question.
+  claim if not @could_be_answer(said) {
     every order: Order { (result == :obey(order)) == means(said, order, @room) }
   }
 
-  // With one open, only a look, a "say", small talk, a room with no verb or a bare "the kettle" can
-  // be something else.
-  claim every order: Order {
-    if means(said, order, @room) and result != :obey(order) {
-      order is :look | :chat | :repeat
-        or (order is :go(_) and not meaning.says(said, :go))
-        or (order is :read | :tea and line.is_bare_object())
+  // If they could, he reads them with the instruction so far, and never obeys them by themselves.
+  claim if @could_be_answer(said) and result != :refrain and @unfinished is some(start) {
+    every order: Order {
+      (result == :obey(order))
+        == (gist_of(heard.words).after(start.as_asked()).plain_order(@room) == order)
     }
-  }
-
-  // He acts as soon as a line that's no instruction by itself completes the one he asked about.
-  claim if line.plain_order(@room) is none and @unfinished is some(start) {
-    if line.after(start.as_asked()).plain_order(@room) is some(order) { result == :obey(order) }
   }
 
   // He never guesses at a whole line.
@@ -85,13 +79,22 @@ pub fn Mind.choose(self, heard: Heard) -> Choice {
   gist = gist_of(heard.words)
   proof meaning.plain_order_is_the_meaning(gist, said, @room)
   prove every order: Order { gist.allows(order) == meaning.agrees_with(said, order) }
-  prove gist.has_verb(:go) == meaning.says(said, :go)
+  proof if @unfinished is some(start) and gist.plain_order(@room) is some(order) {
+    meaning.answers_are_told_from_instructions(gist, said, start.as_asked(), order, @room)
+  }
+
   if gist.is_negative { return :refrain }
 
   instruction = @instruction_so_far(gist)
   if instruction.plain_order(@room) is some(order) { return :obey(order) }
   if heard.crackled and @best_guess(gist) is some(guess) { return :guess(guess) }
   :ask(question_about(instruction))
+}
+
+// Whether he has a question open, and these words aren't a new instruction in their own right.
+pub spec fn Mind.could_be_answer(self, said: [Text]) -> Bool {
+  @unfinished is some(start)
+    and not meaning.is_new_instruction(said, start.as_asked().options(), @room)
 }
 
 // An answer is read together with the words that he asked about, and any other line by itself.

@@ -8,14 +8,16 @@ import ./orders { Order, Verb }
 // Words that make no difference to an instruction that has its verb and names its target. One that
 // could, such as "out", "from", "other" or "under", mustn't be added, because Dad would then
 // misinterpret a line that he heard whole.
-const fillers = """
-  a about again an and around at back can carefully could cup dad do does down downstairs for have
-  here i in inside into it just key lets make me my need now of ok okay on one passport please put
-  quick quickly right room round so some take that the then there this through to up upstairs want
-  well what will would yes you your youre
-  """
+const fillers: [Str] = [
+  "a", "about", "again", "an", "and", "around", "at", "back", "can", "carefully", "could", "cup",
+  "dad", "do", "does", "down", "downstairs", "for", "have", "here", "i", "in", "inside", "into",
+  "it", "just", "key", "lets", "make", "me", "my", "need", "now", "of", "ok", "okay", "on", "one",
+  "passport", "please", "put", "quick", "quickly", "right", "room", "round", "so", "some", "take",
+  "that", "the", "then", "there", "this", "through", "to", "up", "upstairs", "want", "well", "what",
+  "will", "would", "yes", "you", "your", "youre",
+]
 
-const negatives = "dont not never"
+const negatives: [Str] = ["dont", "not", "never"]
 
 table usual_word(word: Str) -> Str {
   "attic"               => "loft"
@@ -32,7 +34,7 @@ table usual_word(word: Str) -> Str {
 // What a filler points at, which matters when the line names nothing.
 pub type Pointer = surroundings | inside | thing
 
-table pointer(word: Str) -> Pointer? {
+pub table pointer(word: Str) -> Pointer? {
   "around" or "round" or "about" or "here" or "room" => :surroundings
   "in" or "inside" or "into" or "through" => :inside
   "it" or "one"                           => :thing
@@ -50,7 +52,7 @@ pub data Gist {
   keywords: List<Text> = [],  // verbs, rooms and the names of things
   hints: List<Verb> = [],
   points_at: Pointer? = none,  // the last pointer, so "in here" is his surroundings
-  fillers: List<Text> = [],    // which only help to tell an answer from a new instruction
+  words: List<Text> = [],      // all of them, to tell an answer from a new instruction
   is_negative: Bool = false,
   strange_word: Text? = none,  // the first that Dad doesn't know
 }
@@ -74,17 +76,17 @@ pub fn kind_of(word: Str) -> Kind {
 
   if is_keyword(word) { return :keyword }
   if Verb.all.first_where(verb => verb.has_hint(word)) is some(verb) { return :hint(verb) }
-  if negatives.words().has(word) { return :negative }
-  if fillers.words().has(word) { :filler } else { :strange }
+  if negatives.has(word) { return :negative }
+  if fillers.has(word) { :filler } else { :strange }
 }
 
 pub fn gist_of(words: [Word]) -> Gist {
-  claim meaning.sums_up(result, usual_words(words))
+  claim meaning.is_gist_of_line(result, usual_words(words))
 
   said = usual_words(words)
   var gist = Gist {}
   for at, word in said {
-    invariant meaning.sums_up(gist, said[..at])
+    invariant meaning.is_gist_of_line(gist, said[..at])
 
     gist.add(word)
   }
@@ -135,13 +137,14 @@ fn points_inside(words: [Text]) -> Bool {
 }
 
 fn Gist.add(edit self, word: Str) {
+  @words.push(word)
   if word == "look" { @points_at = none }  // "What about a look?" isn't "look about".
   @points_at = pointer(word) else @points_at
   match kind_of(word) {
     :keyword => @keywords.push_unique(word)
     :hint(verb) => @hints.push_unique(verb)
     :negative => @is_negative = true
-    :filler => @fillers.push_unique(word)
+    :filler => {}
     :strange => if @strange_word is none { @strange_word = word }
   }
 }
@@ -213,6 +216,14 @@ pub fn Gist.plain_order(self, room: Room) -> Order? {
 
 // The orders that the words could be the start of, which are what Dad asks about.
 pub fn Gist.options(self) -> List<Order> {
+  claim every order: Order {
+    result.has(order)
+      == (@allows(order)
+        and (@has_verb(order.verb())
+          or every other: Order { not (@allows(other) and @has_verb(other.verb())) }))
+  }
+
+  proof orders.all_has_each_once()
   allowed = orders.all.filter(order => @allows(order))
   with_verb = allowed.filter(order => @has_verb(order.verb()))
   if with_verb.is_empty() { allowed } else { with_verb }
@@ -245,9 +256,9 @@ pub fn Gist.answers(self, start: Gist, room: Room) -> Bool {
       asked_about_things and (means_a_thing or asked.any(order => @has_verb(order.verb())))
     :repeat => fits and asked_about_things and means_a_thing  // "What's it say?"
     // "The one in the kitchen", even if there's none there, or "the kitchen" after "search"
-    :go(there) if asked_about_things and not @has_verb(:go) and not @fillers.has("to") =>
-      @fillers.has("one")
-        or (fits and (means_a_thing or there == room or asked.any(order => order.room() != there)))
+    :go(there) if asked_about_things and not @has_verb(:go) and not @words.has("to") => @words.has(
+      "one"
+    ) or (fits and (means_a_thing or there == room or asked.any(order => order.room() != there)))
     // "The kettle" after "fix what?"
     :read | :tea => asked_about_things
       and @is_bare_object()
@@ -257,8 +268,9 @@ pub fn Gist.answers(self, start: Gist, room: Room) -> Bool {
 }
 
 // True of "the kettle", but not of "put the kettle on".
-pub fn Gist.is_bare_object(self) -> Bool {
-  @keywords.all(word => word is "note" | "clue" | "kettle")
-    and @hints.all(verb => verb == :chat)
-    and @fillers.all(word => word is "the" | "that" | "your" | "just" | "ok" | "please" | "dad")
+fn Gist.is_bare_object(self) -> Bool {
+  @words.all(
+    word => word is "note" | "clue" | "kettle" | "the" | "that" | "your" | "just" | "ok" | "please"
+      | "dad" | "love"
+  )
 }

@@ -73,7 +73,7 @@ test "a line that isn't one clear instruction has no plain meaning" {
 
 test "no word is in two classes, where one would hide the other" {
   hints = Verb.all.flat_map(verb => copy verb.hints())
-  others = hints + negatives.words().list() + fillers.words().list()
+  others = hints + negatives + fillers
   for word in others {
     expect not is_keyword(word) and others.count(other => other == word) == 1
   }
