@@ -13,6 +13,9 @@
 - **Is "the kettle" an answer to "fix what?", or an order to make tea?** It's an answer, as "the note"
   and "the clue" are, and you lose him as you would with "fix the kettle". "Put the kettle on" and
   "read the note" are always instructions.
+- **What if a cut changes a word's meaning?** "Look in" means "search it", so after it "here" has him
+  ask again, though "look in here" describes the room. Two rules pull against each other there, and
+  this is the one known exception to the rule about parts.
 - **Does "say that again" replace an unfinished instruction?** Any other whole instruction does. But
   this one has him ask his question again, so the question stays open.
 - **Should a guess use the earlier parts of an instruction?** It doesn't. If an answer crackles and

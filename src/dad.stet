@@ -61,11 +61,12 @@ pub fn Mind.choose(self, heard: Heard) -> Choice {
     every order: Order { (result == :obey(order)) == means(said, order, @room) }
   }
 
-  // If they could, he reads them with the instruction so far, and never obeys them by themselves.
-  claim if @could_be_answer(said) and result != :refrain and @unfinished is some(start) {
-    every order: Order {
-      (result == :obey(order))
-        == (gist_of(heard.words).after(start.as_asked()).plain_order(@room) == order)
+  // If they could, he obeys what they mean after the words that he asked about, and nothing else.
+  claim if @could_be_answer(said) and @unfinished is some(start) {
+    every earlier: List<Text>, order: Order {
+      if meaning.sums_up(start.as_asked(), earlier) and meaning.is_usable(earlier) {
+        (result == :obey(order)) == means(earlier + said, order, @room)
+      }
     }
   }
 
@@ -86,6 +87,17 @@ pub fn Mind.choose(self, heard: Heard) -> Choice {
   if gist.is_negative { return :refrain }
 
   instruction = @instruction_so_far(gist)
+  proof if @unfinished is some(start) and @could_be_answer(said) {
+    prove every earlier: List<Text>, order: Order {
+      if meaning.sums_up(start.as_asked(), earlier) and meaning.is_usable(earlier) {
+        (instruction.plain_order(@room) == order) == means(earlier + said, order, @room)
+      }
+    } by {
+      meaning.gists_add_up(start.as_asked(), earlier, gist, said)
+      meaning.plain_order_is_the_meaning(gist.after(start.as_asked()), earlier + said, @room)
+    }
+  }
+
   if instruction.plain_order(@room) is some(order) { return :obey(order) }
   if heard.crackled and @best_guess(gist) is some(guess) { return :guess(guess) }
   :ask(question_about(instruction))
@@ -191,7 +203,9 @@ pub fn Mind.listen(edit self, heard: Heard) -> Choice {
   // He remembers exactly what he has asked about, even if he repeats the question, and forgets it
   // when he does anything else.
   claim if result is :ask(:which(options)) {
-    @unfinished is some(start) and start.options() == options
+    @unfinished is some(start)
+      and start.options() == options
+      and start == (old self).instruction_so_far(gist_of(heard.words))
   } else if result.order() == :repeat {
     @unfinished == old @unfinished
   } else {

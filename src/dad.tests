@@ -355,3 +355,20 @@ test "those words still give an instruction when they can't be the answer" {
   expect choice_after(["search the coat", "up into the loft"]) == :obey(:go(:loft))
   expect choice_after(["go", "the kitchen one"]) == :obey(:go(:kitchen))
 }
+
+// The proof about parts starts from his usual words, and this starts from what was typed.
+test "any phrase can be cut in two, wherever he asks for the rest" {
+  set_time_limit(120s)
+  order = each(orders.all.filter(order => order.thing() is none or order.thing() == :big_trunk))
+  for words in phrasings(order).map(text => text.words().list()) {
+    for cut in 1..words.size {
+      parts = [words[..cut].join(" "), words[cut..].join(" ")]
+      if parts == ["look in", "here"] {
+        // "Look in" has to mean just what "search it" does, so he asks again. See NOTES.md.
+        expect choice_after(["look in", "here"]) == choice_after(["search it"])
+      } else if choice_after([parts[0]]) is :ask(:which(_)) {
+        expect (parts, choice_after([parts[0], parts[1]])) == (parts, :obey(order))
+      }
+    }
+  }
+}

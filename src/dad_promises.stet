@@ -40,3 +40,163 @@ pub proof fn say_that_again_is_always_obeyed(mind: Mind, heard: Heard) {
   prove means(said, :repeat, mind.room)
   prove not mind.could_be_answer(said)
 }
+
+// One line of a conversation, as he heard it and in his usual words, and what came of it.
+pub data Turn { mind: Mind, heard: Heard, said: List<Text>, choice: Choice, next: Mind }
+
+pub fn Mind.turn(self, heard: Heard) -> Turn? {
+  said = language.usual_words(heard.words)
+  Turn { mind: self, heard, said, choice: @choose(heard), next: try @after(heard) }
+}
+
+pub spec fn Turn.is_real(self) -> Bool { @mind.turn(@heard) == self }
+
+// Whether he asks for more after each turn but the last, and the next turn is an answer. Any answer
+// but the last has to fit one of the things that he asked about, or it starts a new instruction.
+pub spec fn is_question_and_answer(turns: [Turn]) -> Bool {
+  (every turn in turns { turn.is_real() }) and every at in 1..turns.size {
+    turns[at - 1].choice is :ask(:which(_))
+      and turns[at - 1].next == turns[at].mind
+      and turns[at].mind.could_be_answer(turns[at].said)
+      and (at == turns.size - 1 or turns[at].mind.is_fitting_answer(turns[at].said))
+  }
+}
+
+pub spec fn Mind.is_fitting_answer(self, said: [Text]) -> Bool {
+  @unfinished is some(start)
+    and any option in start.as_asked().options() { meaning.could_start(said, option) }
+}
+
+// An instruction in any number of parts gets the action that its words would in one line.
+pub proof fn parts_add_up(turns: [Turn], line: Turn, order: Order) {
+  require turns.size > 0, is_question_and_answer(turns), turns[0].mind.unfinished is none
+  require line.is_real(), line.mind == turns[0].mind, line.said == turns.flat_map(turn => turn.said)
+  require line.choice == :obey(order)
+
+  // This only keeps the proof's lists within the size of a real one. No battery comes near it.
+  require line.said.size + 2 * turns.size <= Size.max_items()
+
+  claim turns[turns.size - 1].choice == :obey(order)
+
+  prove means(line.said, order, turns[0].mind.room)
+  prove line.said == turns[0].said + turns[1..].flat_map(turn => turn.said)
+
+  if turns.size > 1 {
+    prove turns[0].next == turns[1].mind
+    first_part_is_kept(turns[0])
+    rest_adds_up(turns, 1, turns[0].said, line.said[turns[0].said.size..], order)
+  }
+}
+
+// Whether his open question is about these words, which aren't yet an instruction.
+spec fn Mind.is_asking_about(self, kept: [Text]) -> Bool {
+  @unfinished is some(start)
+    and meaning.sums_up(start, kept)
+    and meaning.is_usable(kept)
+    and every order: Order { not means(kept, order, @room) }
+}
+
+proof fn first_part_is_kept(turn: Turn) {
+  require turn.mind.unfinished is none, turn.is_real()
+  require turn.choice is :ask(:which(_))
+
+  claim turn.next.is_asking_about(turn.said) and turn.next.room == turn.mind.room
+}
+
+proof fn rest_adds_up(turns: [Turn], at: Int, earlier: [Text], rest: [Text], order: Order) {
+  require 1 <= at < turns.size,
+    is_question_and_answer(turns),
+    turns[at].mind.is_asking_about(earlier)
+  require rest == turns[at..].flat_map(turn => turn.said)
+  require means(earlier + rest, order, turns[at].mind.room)
+  require earlier.size + rest.size + 2 * (turns.size - at) <= Size.max_items()
+  decreases turns.size - at
+
+  claim turns[turns.size - 1].choice == :obey(order)
+
+  spec turn = turns[at]
+  prove rest == turn.said + turns[at + 1..].flat_map(next => next.said)
+  spec later = rest[turn.said.size..]
+  prove later == turns[at + 1..].flat_map(next => next.said)
+  prove rest == turn.said + later
+  prove turn.mind.could_be_answer(turn.said) and turn.is_real()
+  if turn.mind.unfinished is some(start) {
+    spec kept = if start.as_asked() == start { earlier } else { start.as_asked().keywords }
+    question_keeps_the_meaning(start, earlier, turn.said + later, order, turn.mind.room)
+    if at == turns.size - 1 {
+      prove later.size == 0
+      last_part_completes_it(turn, start, kept, order)
+    } else {
+      prove turn.mind.is_fitting_answer(turn.said)
+      prove turn.choice is :ask(:which(_)) and turn.next == turns[at + 1].mind
+      answer_is_kept(turn, start, kept)
+      prove kept + (turn.said + later) == (kept + turn.said) + later
+      rest_adds_up(turns, at + 1, kept + turn.said, later, order)
+    }
+  }
+}
+
+proof fn question_keeps_the_meaning(
+  start: Gist,
+  earlier: [Text],
+  rest: [Text],
+  order: Order,
+  room: Room,
+) {
+  spec kept = if start.as_asked() == start { earlier } else { start.as_asked().keywords }
+
+  require meaning.sums_up(start, earlier),
+    meaning.is_usable(earlier),
+    means(earlier + rest, order, room)
+  require every other: Order { not means(earlier, other, room) }
+
+  claim meaning.sums_up(start.as_asked(), kept) and meaning.is_usable(kept)
+  claim means(kept + rest, order, room) and kept.size <= earlier.size + 2
+
+  meaning.options_are_what_it_could_start(start, earlier)
+  if start.as_asked() != start and start.options()[0].thing() is some(thing) {
+    prove kept == [thing.adjective, thing.noun]
+    prove meaning.could_start(earlier, start.options()[0])
+    prove language.kind_of(thing.adjective) == :keyword and language.kind_of(thing.noun) == :keyword
+    meaning.name_is_enough(earlier, thing, rest, order, room)
+  }
+}
+
+proof fn answer_is_kept(turn: Turn, start: Gist, kept: [Text]) {
+  require turn.mind.unfinished == start,
+    meaning.sums_up(start.as_asked(), kept),
+    meaning.is_usable(kept)
+  require turn.is_real()
+  require turn.mind.could_be_answer(turn.said), turn.mind.is_fitting_answer(turn.said)
+  require turn.choice is :ask(:which(_))
+
+  claim turn.next.is_asking_about(kept + turn.said) and turn.next.room == turn.mind.room
+
+  spec gist = gist_of(turn.heard.words)
+  meaning.options_are_what_it_could_start(gist, turn.said)
+  meaning.plain_order_is_the_meaning(gist, turn.said, turn.mind.room)
+  if gist.plain_order(turn.mind.room) is some(order) {
+    meaning.answers_are_told_from_instructions(
+      gist,
+      turn.said,
+      start.as_asked(),
+      order,
+      turn.mind.room,
+    )
+  }
+
+  prove gist.answers(start.as_asked(), turn.mind.room)
+  prove turn.next.unfinished == gist.after(start.as_asked())
+  meaning.gists_add_up(start.as_asked(), kept, gist, turn.said)
+  meaning.plain_order_is_the_meaning(gist.after(start.as_asked()), kept + turn.said, turn.mind.room)
+}
+
+proof fn last_part_completes_it(turn: Turn, start: Gist, kept: [Text], order: Order) {
+  require turn.mind.unfinished == start,
+    meaning.sums_up(start.as_asked(), kept),
+    meaning.is_usable(kept)
+  require turn.is_real(), turn.mind.could_be_answer(turn.said)
+  require means(kept + turn.said, order, turn.mind.room)
+
+  claim turn.choice == :obey(order)
+}

@@ -1,6 +1,8 @@
 // What a line means, for the claims to compare with what Dad makes of it. `said` is always a line
 // in his usual words. Only the dictionary is shared with his own reading, and it has to stay that
 // way.
+part meaning_proofs
+
 import ./house { Room, Thing }
 import ./language { Gist, Pointer, belongs_to, kind_of }
 import ./orders { Order, Verb }
@@ -86,6 +88,14 @@ pub spec fn is_answer_too(said: [Text], order: Order, asked: [Order], room: Room
   }
 }
 
+// Whether the words could be the start of this order. If they have a verb that would do, it's that
+// one.
+pub spec fn could_start(said: [Text], order: Order) -> Bool {
+  agrees_with(said, order)
+    and (says(said, order.verb())
+      or every other: Order { not (agrees_with(said, other) and says(said, other.verb())) })
+}
+
 // What the line ends up pointing at. Nothing before a "look" counts.
 spec fn last_pointer(said: [Text]) -> Pointer? {
   last = said.last() else return none
@@ -115,80 +125,4 @@ pub spec fn sums_up(gist: Gist, said: [Text]) -> Bool {
     })
     and gist.is_negative == (any word in said { kind_of(word) == :negative })
     and (gist.strange_word is not none) == (any word in said { kind_of(word) == :strange })
-}
-
-pub proof fn gist_states_what_words_give(gist: Gist, said: [Text], order: Order) {
-  require sums_up(gist, said)
-
-  claim gist.allows(order) == agrees_with(said, order)
-  claim every verb: Verb { gist.has_verb(verb) == says(said, verb) }
-  claim gist.states(order) == gives(said, order)
-
-  prove gist.keywords.is_empty()
-    or kind_of(gist.keywords[0]) == :keyword and said.has(gist.keywords[0])
-  prove gist.keywords.is_empty() == not any word in said { kind_of(word) == :keyword }
-}
-
-pub proof fn plain_order_is_the_meaning(gist: Gist, said: [Text], room: Room) {
-  require sums_up(gist, said)
-
-  claim every order: Order {
-    (gist.plain_order(room) == order) == means(said, order, room)
-  }
-
-  prove every order: Order { gist.states(order) == gives(said, order) } by {
-    gist_states_what_words_give(gist, said, order)
-  }
-}
-
-pub proof fn answers_are_told_from_instructions(
-  gist: Gist,
-  said: [Text],
-  start: Gist,
-  order: Order,
-  room: Room,
-) {
-  require is_gist_of_line(gist, said), gist.plain_order(room) == order
-
-  claim gist.answers(start, room) == is_answer_too(said, order, start.options(), room)
-
-  prove every other: Order { gist.allows(other) == agrees_with(said, other) } by {
-    gist_states_what_words_give(gist, said, other)
-  }
-
-  gist_states_what_words_give(gist, said, order)
-  prove if order is :look | :chat {
-    gist.answers(start, room) == is_answer_too(said, order, start.options(), room)
-  }
-
-  prove gist.states(order)
-  prove if order is :go(_) {
-    every verb: Verb {
-      if verb != :go and not says(said, :go) { not says(said, verb) }
-    }
-  }
-
-  prove if order is :go(_) {
-    if not says(said, :go) {
-      every other: Order { gist.options().has(other) == agrees_with(said, other) }
-    }
-  }
-
-  prove if order is :repeat {
-    every other: Order {
-      gist.options().has(other) == (agrees_with(said, other) and says(said, other.verb()))
-    }
-  }
-
-  prove if order is :repeat {
-    gist.answers(start, room) == is_answer_too(said, order, start.options(), room)
-  }
-
-  prove if order is :read | :tea {
-    gist.answers(start, room) == is_answer_too(said, order, start.options(), room)
-  }
-
-  prove if order is :go(_) {
-    gist.answers(start, room) == is_answer_too(said, order, start.options(), room)
-  }
 }

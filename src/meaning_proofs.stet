@@ -1,0 +1,243 @@
+// The lemmas that tie Dad's reading of a line to what it means.
+part of meaning
+
+pub proof fn gist_states_what_words_give(gist: Gist, said: [Text], order: Order) {
+  require sums_up(gist, said)
+
+  claim gist.allows(order) == agrees_with(said, order)
+  claim every verb: Verb { gist.has_verb(verb) == says(said, verb) }
+  claim gist.states(order) == gives(said, order)
+
+  prove gist.keywords.is_empty()
+    or kind_of(gist.keywords[0]) == :keyword and said.has(gist.keywords[0])
+  prove gist.keywords.is_empty() == not any word in said { kind_of(word) == :keyword }
+}
+
+pub proof fn plain_order_is_the_meaning(gist: Gist, said: [Text], room: Room) {
+  require sums_up(gist, said)
+
+  claim every order: Order {
+    (gist.plain_order(room) == order) == means(said, order, room)
+  }
+
+  prove every order: Order { gist.states(order) == gives(said, order) } by {
+    gist_states_what_words_give(gist, said, order)
+  }
+}
+
+pub proof fn answers_are_told_from_instructions(
+  gist: Gist,
+  said: [Text],
+  start: Gist,
+  order: Order,
+  room: Room,
+) {
+  require is_gist_of_line(gist, said), gist.plain_order(room) == order
+
+  claim gist.answers(start, room) == is_answer_too(said, order, start.options(), room)
+
+  prove every other: Order { gist.allows(other) == agrees_with(said, other) } by {
+    gist_states_what_words_give(gist, said, other)
+  }
+
+  gist_states_what_words_give(gist, said, order)
+  prove if order is :look | :chat {
+    gist.answers(start, room) == is_answer_too(said, order, start.options(), room)
+  }
+
+  prove gist.states(order)
+  prove if order is :go(_) {
+    every verb: Verb {
+      if verb != :go and not says(said, :go) { not says(said, verb) }
+    }
+  }
+
+  prove if order is :go(_) {
+    if not says(said, :go) {
+      every other: Order { gist.options().has(other) == agrees_with(said, other) }
+    }
+  }
+
+  prove if order is :repeat {
+    every other: Order {
+      gist.options().has(other) == (agrees_with(said, other) and says(said, other.verb()))
+    }
+  }
+
+  prove if order is :repeat {
+    gist.answers(start, room) == is_answer_too(said, order, start.options(), room)
+  }
+
+  prove if order is :read | :tea {
+    gist.answers(start, room) == is_answer_too(said, order, start.options(), room)
+  }
+
+  prove if order is :go(_) {
+    gist.answers(start, room) == is_answer_too(said, order, start.options(), room)
+  }
+}
+
+pub proof fn options_are_what_it_could_start(gist: Gist, said: [Text]) {
+  require sums_up(gist, said)
+
+  claim every order: Order { gist.options().has(order) == could_start(said, order) }
+
+  prove every order: Order { gist.allows(order) == agrees_with(said, order) } by {
+    gist_states_what_words_give(gist, said, order)
+  }
+
+  gist_states_what_words_give(gist, said, :look)
+}
+
+pub proof fn gists_add_up(start: Gist, earlier: [Text], gist: Gist, said: [Text]) {
+  require sums_up(start, earlier), is_usable(earlier), sums_up(gist, said)
+
+  claim sums_up(gist.after(start), earlier + said)
+}
+
+// Once unfinished words can only be about one thing, its name can stand in for them.
+pub proof fn name_is_enough(earlier: [Text], thing: Thing, rest: [Text], order: Order, room: Room) {
+  require any option: Order { could_start(earlier, option) }
+  require every option: Order {
+    if could_start(earlier, option) { option.thing() == thing }
+  }
+
+  require every other: Order { not means(earlier, other, room) }
+  require means(earlier + rest, order, room)
+
+  claim means([thing.adjective, thing.noun] + rest, order, room)
+
+  spec named = [thing.adjective, thing.noun] + rest
+  prove kind_of(thing.adjective) == :keyword and kind_of(thing.noun) == :keyword
+  prove is_usable(earlier)
+    and is_usable(rest)
+    and agrees_with(earlier, order)
+    and agrees_with(rest, order)
+  prove every verb: Verb {
+    says(earlier + rest, verb) == (says(earlier, verb) or says(rest, verb))
+  }
+
+  prove every verb: Verb { says(named, verb) == says(rest, verb) }
+  prove every option: Order {
+    if could_start(earlier, option) {
+      order.thing() == thing and (earlier.has(thing.adjective) or earlier.has(thing.noun))
+    }
+  } by {
+    only_one_thing_agrees(earlier, option, thing, order)
+  }
+
+  prove every other: Order {
+    if gives(earlier, other) and gives(earlier, order) { other == order }
+  } by {
+    prove agrees_with(earlier, other)
+    prove every option: Order {
+      if could_start(earlier, option) { other.thing() == thing }
+    } by {
+      only_one_thing_agrees(earlier, option, thing, other)
+    }
+
+    one_verb_to_a_thing(earlier, order, other)
+  }
+
+  prove not means(earlier, order, room)
+  prove not gives(earlier, order)
+  prove says(rest, order.verb())
+  prove gives(named, order)
+  prove every other: Order {
+    if gives(named, other) { other == order }
+  } by {
+    names_are_only_names(thing.adjective, thing, other)
+    names_are_only_names(thing.noun, thing, other)
+    prove belongs_to(thing.adjective, other) and belongs_to(thing.noun, other)
+    prove other.thing() == thing
+    one_verb_to_a_thing(named, order, other)
+  }
+}
+
+proof fn only_one_thing_agrees(said: [Text], option: Order, thing: Thing, order: Order) {
+  require could_start(said, option), agrees_with(said, order)
+  require every other: Order {
+    if could_start(said, other) { other.thing() == thing }
+  }
+
+  claim said.has(thing.adjective) or said.has(thing.noun)
+  claim order.thing() == thing
+
+  // Without a word of its name, the words could as well be about another thing in its room.
+  prove any other: Thing { other != thing and other.room == thing.room } by { cases thing }
+  prove every other: Thing {
+    if other != thing and other.room == thing.room {
+      said.has(thing.adjective) or said.has(thing.noun)
+    }
+  } by {
+    prove not could_start(said, done_to(option, other))
+    prove not agrees_with(said, done_to(option, other))
+  }
+
+  spec name = if said.has(thing.adjective) { thing.adjective } else { thing.noun }
+  prove kind_of(name) == :keyword and belongs_to(name, order)
+  names_are_only_names(name, thing, order)
+  if order.thing() is some(other) {
+    prove every word in said {
+      if kind_of(word) == :keyword { belongs_to(word, done_to(option, other)) }
+    } by {
+      names_are_only_names(word, thing, order)
+    }
+
+    prove could_start(said, done_to(option, other))
+  }
+}
+
+spec fn done_to(order: Order, thing: Thing) -> Order {
+  match order {
+    :search(_) => :search(thing)
+    :tidy(_) => :tidy(thing)
+    :fix(_) => :fix(thing)
+    else => :remember(thing)
+  }
+}
+
+// No word of a thing's name is a verb or a room, or names anything in another room.
+proof fn names_are_only_names(word: Str, thing: Thing, order: Order) {
+  claim if thing.is_called(word) and belongs_to(word, order) {
+    order.thing() is some(other) and other.is_called(word) and other.room == thing.room
+  }
+
+  prove every verb: Verb { not (thing.is_called(word) and verb.has_word(word)) }
+  prove every room: Room { not (thing.is_called(word) and room.name == word) }
+  prove every other: Thing {
+    if thing.is_called(word) and other.is_called(word) { other.room == thing.room }
+  }
+}
+
+proof fn one_verb_to_a_thing(said: [Text], one: Order, other: Order) {
+  require gives(said, one),
+    gives(said, other),
+    one.thing() is not none,
+    one.thing() == other.thing()
+
+  claim one == other
+
+  prove every word in said {
+    if one.verb().has_word(word) { other.verb() == one.verb() }
+  } by {
+    verbs_are_only_verbs(word, one, other)
+  }
+
+  prove every word in said {
+    if other.verb().has_word(word) { other.verb() == one.verb() }
+  } by {
+    verbs_are_only_verbs(word, other, one)
+  }
+
+  prove every word in said { kind_of(word) is not :hint(:tidy | :fix | :remember) }
+}
+
+proof fn verbs_are_only_verbs(word: Str, one: Order, other: Order) {
+  require one.thing() is not none, other.thing() is not none
+
+  claim if one.verb().has_word(word) and belongs_to(word, other) { one.verb() == other.verb() }
+
+  prove every thing: Thing { not (thing.is_called(word) and one.verb().has_word(word)) }
+  prove every room: Room { not (room.name == word and one.verb().has_word(word)) }
+}
