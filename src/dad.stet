@@ -77,7 +77,13 @@ pub fn Mind.choose(self, heard: Heard) -> Choice {
   claim (result == :refrain) == any word in said { word is "dont" | "not" | "never" }
   claim if result.order() is some(order) { meaning.agrees_with(said, order) }
 
+  // Nor does he make up a verb if he heard one that would do. A room's name counts as a "go".
+  claim if result is :guess(guess) {
+    meaning.could_start(said, guess.order) or (guess.order is :go(room) and said.has(room.name))
+  }
+
   gist = gist_of(heard.words)
+  proof meaning.gist_states_what_words_give(gist, said, :look)
   proof meaning.plain_order_is_the_meaning(gist, said, @room)
   prove every order: Order { gist.allows(order) == meaning.agrees_with(said, order) }
   proof if @unfinished is some(start) and gist.plain_order(@room) is some(order) {
@@ -124,6 +130,12 @@ fn question_about(gist: Gist) -> Question {
 fn Mind.best_guess(self, gist: Gist) -> Guess? {
   claim if result is some(guess) { gist.allows(guess.order) }
 
+  claim if any order: Order { gist.allows(order) and gist.has_verb(order.verb()) } {
+    result is some(guess)
+      and (gist.has_verb(guess.order.verb()) or (guess.order is :go(room) and gist.has_room(room)))
+  }
+
+  proof orders.all_has_each_once()
   guesses = orders.all.filter(order => gist.allows(order)).filter_map(order => {
     Guess {
       order,
