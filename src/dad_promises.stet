@@ -78,11 +78,9 @@ pub proof fn parts_add_up(turns: [Turn], line: Turn, order: Order) {
 
   claim turns[turns.size - 1].choice == :obey(order)
 
-  prove means(line.said, order, turns[0].mind.room)
   prove line.said == turns[0].said + turns[1..].flat_map(turn => turn.said)
 
   if turns.size > 1 {
-    prove turns[0].next == turns[1].mind
     first_part_is_kept(turns[0])
     rest_adds_up(turns, 1, turns[0].said, line.said[turns[0].said.size..], order)
   }
@@ -118,8 +116,6 @@ proof fn rest_adds_up(turns: [Turn], at: Int, earlier: [Text], rest: [Text], ord
   prove rest == turn.said + turns[at + 1..].flat_map(next => next.said)
   spec later = rest[turn.said.size..]
   prove later == turns[at + 1..].flat_map(next => next.said)
-  prove rest == turn.said + later
-  prove turn.mind.could_be_answer(turn.said) and turn.is_real()
   if turn.mind.unfinished is some(start) {
     spec kept = if start.as_asked() == start { earlier } else { start.as_asked().keywords }
     question_keeps_the_meaning(start, earlier, turn.said + later, order, turn.mind.room)
@@ -127,10 +123,8 @@ proof fn rest_adds_up(turns: [Turn], at: Int, earlier: [Text], rest: [Text], ord
       prove later.size == 0
       last_part_completes_it(turn, start, kept, order)
     } else {
-      prove turn.mind.is_fitting_answer(turn.said)
       prove turn.choice is :ask(:which(_)) and turn.next == turns[at + 1].mind
       answer_is_kept(turn, start, kept)
-      prove kept + (turn.said + later) == (kept + turn.said) + later
       rest_adds_up(turns, at + 1, kept + turn.said, later, order)
     }
   }
@@ -155,9 +149,6 @@ proof fn question_keeps_the_meaning(
 
   meaning.options_are_what_it_could_start(start, earlier)
   if start.as_asked() != start and start.options()[0].thing() is some(thing) {
-    prove kept == [thing.adjective, thing.noun]
-    prove meaning.could_start(earlier, start.options()[0])
-    prove language.kind_of(thing.adjective) == :keyword and language.kind_of(thing.noun) == :keyword
     meaning.name_is_enough(earlier, thing, rest, order, room)
   }
 }
@@ -186,7 +177,6 @@ proof fn answer_is_kept(turn: Turn, start: Gist, kept: [Text]) {
   }
 
   prove gist.answers(start.as_asked(), turn.mind.room)
-  prove turn.next.unfinished == gist.after(start.as_asked())
   meaning.gists_add_up(start.as_asked(), kept, gist, turn.said)
   meaning.plain_order_is_the_meaning(gist.after(start.as_asked()), kept + turn.said, turn.mind.room)
 }

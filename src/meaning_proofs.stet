@@ -8,8 +8,6 @@ pub proof fn gist_states_what_words_give(gist: Gist, said: [Text], order: Order)
   claim every verb: Verb { gist.has_verb(verb) == says(said, verb) }
   claim gist.states(order) == gives(said, order)
 
-  prove gist.keywords.is_empty()
-    or kind_of(gist.keywords[0]) == :keyword and said.has(gist.keywords[0])
   prove gist.keywords.is_empty() == not any word in said { kind_of(word) == :keyword }
 }
 
@@ -36,16 +34,13 @@ pub proof fn answers_are_told_from_instructions(
 
   claim gist.answers(start, room) == is_answer_too(said, order, start.options(), room)
 
-  prove every other: Order { gist.allows(other) == agrees_with(said, other) } by {
-    gist_states_what_words_give(gist, said, other)
-  }
+  prove every other: Order { gist.allows(other) == agrees_with(said, other) }
 
   gist_states_what_words_give(gist, said, order)
   prove if order is :look | :chat {
     gist.answers(start, room) == is_answer_too(said, order, start.options(), room)
   }
 
-  prove gist.states(order)
   prove if order is :go(_) {
     every verb: Verb {
       if verb != :go and not says(said, :go) { not says(said, verb) }
@@ -85,8 +80,6 @@ pub proof fn options_are_what_it_could_start(gist: Gist, said: [Text]) {
   prove every order: Order { gist.allows(order) == agrees_with(said, order) } by {
     gist_states_what_words_give(gist, said, order)
   }
-
-  gist_states_what_words_give(gist, said, :look)
 }
 
 pub proof fn gists_add_up(start: Gist, earlier: [Text], gist: Gist, said: [Text]) {
@@ -113,9 +106,6 @@ pub proof fn name_is_enough(earlier: [Text], thing: Thing, rest: [Text], order: 
     and is_usable(rest)
     and agrees_with(earlier, order)
     and agrees_with(rest, order)
-  prove every verb: Verb {
-    says(earlier + rest, verb) == (says(earlier, verb) or says(rest, verb))
-  }
 
   prove every verb: Verb { says(named, verb) == says(rest, verb) }
   prove every option: Order {
@@ -129,20 +119,10 @@ pub proof fn name_is_enough(earlier: [Text], thing: Thing, rest: [Text], order: 
   prove every other: Order {
     if gives(earlier, other) and gives(earlier, order) { other == order }
   } by {
-    prove agrees_with(earlier, other)
-    prove every option: Order {
-      if could_start(earlier, option) { other.thing() == thing }
-    } by {
-      only_one_thing_agrees(earlier, option, thing, other)
-    }
-
     one_verb_to_a_thing(earlier, order, other)
   }
 
-  prove not means(earlier, order, room)
   prove not gives(earlier, order)
-  prove says(rest, order.verb())
-  prove gives(named, order)
   prove every other: Order {
     if gives(named, other) { other == order }
   } by {
@@ -164,28 +144,18 @@ proof fn only_one_thing_agrees(said: [Text], option: Order, thing: Thing, order:
   claim order.thing() == thing
 
   // Without a word of its name, the words could as well be about another thing in its room.
-  prove any other: Thing { other != thing and other.room == thing.room } by { cases thing }
+  prove any other: Thing { other != thing and other.room == thing.room }
   prove every other: Thing {
     if other != thing and other.room == thing.room {
       said.has(thing.adjective) or said.has(thing.noun)
     }
   } by {
     prove not could_start(said, done_to(option, other))
-    prove not agrees_with(said, done_to(option, other))
   }
 
   spec name = if said.has(thing.adjective) { thing.adjective } else { thing.noun }
-  prove kind_of(name) == :keyword and belongs_to(name, order)
   names_are_only_names(name, thing, order)
-  if order.thing() is some(other) {
-    prove every word in said {
-      if kind_of(word) == :keyword { belongs_to(word, done_to(option, other)) }
-    } by {
-      names_are_only_names(word, thing, order)
-    }
-
-    prove could_start(said, done_to(option, other))
-  }
+  if order.thing() is some(other) { prove could_start(said, done_to(option, other)) }
 }
 
 spec fn done_to(order: Order, thing: Thing) -> Order {
@@ -204,7 +174,6 @@ proof fn names_are_only_names(word: Str, thing: Thing, order: Order) {
   }
 
   prove every verb: Verb { not (thing.is_called(word) and verb.has_word(word)) }
-  prove every room: Room { not (thing.is_called(word) and room.name == word) }
   prove every other: Thing {
     if thing.is_called(word) and other.is_called(word) { other.room == thing.room }
   }
@@ -237,7 +206,4 @@ proof fn verbs_are_only_verbs(word: Str, one: Order, other: Order) {
   require one.thing() is not none, other.thing() is not none
 
   claim if one.verb().has_word(word) and belongs_to(word, other) { one.verb() == other.verb() }
-
-  prove every thing: Thing { not (thing.is_called(word) and one.verb().has_word(word)) }
-  prove every room: Room { not (room.name == word and one.verb().has_word(word)) }
 }
