@@ -96,13 +96,18 @@ pub fn gist_of(words: [Word]) -> Gist {
 
 // The line in Dad's own words, each of which means the same wherever it comes.
 pub fn usual_words(words: [Word]) -> List<Text> {
-  // Unless it's all a puzzled noise, each word keeps its place, and only two depend on the others.
+  // Unless it's all a puzzled noise, each word keeps its place, and only two depend on what
+  // follows.
   spec typed = words.map(word => bare(word)).filter(word => not word.is_empty())
   claim if is_puzzled_noise(typed) {
     result == ["repeat"]
   } else {
     result.size == typed.size and every at, word in typed {
-      result[at] == usual_word(word) or (word, result[at]) is ("look", "search") | ("say", "whats")
+      result[at] == usual_word(word)
+        or (word == "look"
+          and result[at] == "search"
+          and any next in typed[at + 1..] { pointer(next) == :inside })
+        or (word == "say" and result[at] == "whats" and typed[at + 1..].has("whats"))
     }
   }
 
