@@ -20,6 +20,9 @@
   this one has him ask his question again, so the question stays open.
 - **Should a guess use the earlier parts of an instruction?** It doesn't. If an answer crackles and
   what's left doesn't complete the instruction, he guesses from that line, as he would from any other.
+- **How much English does "never misinterpreted" cover?** His dictionary gives each word a fixed
+  sense. He asks about a word that isn't in it, but can't tell when one is used in another sense, so
+  "hang it up" has him wait, as "hang on" does.
 - **Can you lose?** The spec doesn't say. Without a cost, repeating every word would beat any line,
   so his phone has a battery, and the call ends when it's flat.
 
@@ -41,7 +44,8 @@
 - A word is whatever lies between spaces. Square brackets that you type become round ones.
 - He takes one instruction to a line. If he hears two, he asks for one thing at a time. If it's about
   a thing in another room, he says so and stays put.
-- After "don't", "not" or "never", he does nothing on that turn. If that word is lost, he does the rest.
+- After "don't", "not" or "never", he does nothing on that turn. If that word is lost, he does the
+  rest.
 - He asks about a word that he doesn't know if the line was whole, and ignores it if the line
   crackled. If the words that he hears contradict each other, he asks even then.
 - While he asks for the missing parts of an instruction, he keeps each answer that fits the earlier
@@ -49,8 +53,8 @@
   "don't", a word that he has to ask about, or words that contradict each other.
 - "Look" with "in", "inside", "into" or "through" after it is "search", unless it's about the room, as
   in "look in here". "Look around" and "what do you see" describe the room, whatever he has asked.
-- "Love" never changes which instruction a line gives, though he may have to ask. "Say what's in it"
-  means "what's in it?".
+- Adding "love" never turns an instruction into another, though he may have to ask. "Say what's in
+  it" means "what's in it?".
 - A bare "look" or "have a look" is an answer if he's asking about a thing that you could want
   searched. Otherwise it describes the room.
 - While he's asking about a thing, "describe it" and "what is in it?" mean that thing, and get the
