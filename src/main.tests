@@ -150,3 +150,10 @@ test "a whole new instruction replaces the unfinished one for good" with scenari
     expect changed.contains(hall_reply(best_coat_searched, 104)) and not changed.contains("tidied")
   })
 }
+
+test "asked what to fix, he doesn't take a kettle for an order to make tea" with scenarios {
+  answer = each("a kettle", "the kettle now")
+  with_game(() => {
+    expect output_of("fix\n{answer}\n").contains("You: {answer} > He had to ask.")
+  })
+}
