@@ -348,8 +348,28 @@ test "an answer that he can't use isn't taken for another instruction" {
   }
 }
 
+test "an object with no verb answers a question about what, whatever small words it comes with" {
+  set_time_limit(120s)
+  (start, object) = each(
+    ("fix", "kettle"),
+    ("tidy the kitchen", "kettle"),
+    ("search", "tea"),
+    ("search", "note"),
+    ("remember", "clue"),
+  )
+
+  befores = ["", "a", "my", "this", "some", "yes, the", "okay, that", "for the", "what about the"]
+  for before in befores {
+    for after in ["", "now", "then", "again", "there", "in here", "please, Dad", "thanks"] {
+      answer = "{before} {object} {after}"
+      expect (answer, choice_after([start, answer])) == (answer, choice_after(["{start} {answer}"]))
+    }
+  }
+}
+
 test "those words still give an instruction when they can't be the answer" {
   expect choice_after(["the kettle"]) == :obey(:tea)
+  expect choice_after(["fix", "kettle on"]) == :obey(:tea)
   expect choice_after(["search the coat", "the note"]) == :obey(:read)
   expect choice_after(["search", "~ the note"]).order() == :read
   expect choice_after(["search the coat", "up into the loft"]) == :obey(:go(:loft))

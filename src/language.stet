@@ -63,6 +63,11 @@ fn is_keyword(word: Str) -> Bool {
     or Thing.all.any(thing => thing.is_called(word))
 }
 
+// Whether the word makes an instruction of "the note" or "the kettle", as "on" does in "kettle on".
+pub fn is_verb_for_object(word: Str) -> Bool {
+  word is "read" | "make" | "put" | "have" | "on" or kind_of(word) is :hint(:go | :search | :repeat)
+}
+
 pub type Kind = keyword | hint(Verb) | negative | filler | strange
 
 pub fn kind_of(word: Str) -> Kind {

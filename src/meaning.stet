@@ -76,13 +76,12 @@ pub spec fn is_answer_too(said: [Text], order: Order, asked: [Order], room: Room
       and (said.has("one")
         or ((any option in asked { agrees_with(said, option) })
           and (at_thing or there == room or any option in asked { option.room() != there })))
-    // "The kettle" after "fix what?"
-    :read | :tea => (every thing: Thing {
-      any option in asked { option.thing() == thing }
-    })
-      and every word in said {
-        word is "note" | "clue" | "kettle" | "the" | "that" | "your" | "just" | "ok" | "please"
-          | "dad" | "love"
+    // "The kettle" after "fix what?" or "fix the kitchen", unless it comes with a verb of its own
+    :read | :tea => (every word in said { not language.is_verb_for_object(word) })
+      and every thing: Thing {
+        if order == :read or thing.room == :kitchen {
+          any option in asked { option.thing() == thing }
+        }
       }
     :search(_) | :tidy(_) | :fix(_) | :remember(_) | :wait => false
   }
