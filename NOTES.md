@@ -10,9 +10,9 @@
   where the thing is ("the one in the kitchen") or is the room that he's in. "The one in the kitchen"
   is an answer even if there's none there, and then he says that you've lost him. Otherwise he walks
   there, as he always does for "go kitchen" or "to the kitchen".
-- **Is "the kettle" an answer to "fix what?", or an order to make tea?** It's an answer, as "the note"
-  and "the clue" are, and you lose him as you would with "fix the kettle". "Put the kettle on" and
-  "read the note" are always instructions.
+- **Is "the kettle" an answer to "fix what?", or an order to make tea?** It's an answer, as "tea", "a
+  note" and "the clue" are unless they come with a verb, and you lose him as you would with "fix the
+  kettle". "Put the kettle on" and "read the note" are always instructions.
 - **What if a cut changes a word's meaning?** "Look in" means "search it", so after it "here" has him
   ask again, though "look in here" describes the room. Two rules pull against each other there, and
   this is the one known exception to the rule about parts.

@@ -269,18 +269,15 @@ pub fn Gist.answers(self, start: Gist, room: Room) -> Bool {
     :go(there) if asked_about_things and not @has_verb(:go) and not @words.has("to") => @words.has(
       "one"
     ) or (fits and (means_a_thing or there == room or asked.any(order => order.room() != there)))
-    // "The kettle" after "fix what?"
-    :read | :tea => asked_about_things
-      and @is_bare_object()
-      and Thing.all.all(thing => asked.any(order => order.thing() == thing))
+    // "The kettle" after "fix what?", but not "put the kettle on"
+    :read => asked_about_things and @is_bare_object() and has_each(asked, Thing.all)
+    :tea => asked_about_things and @is_bare_object() and has_each(asked, Room.kitchen.things())
     else => false
   }
 }
 
-// True of "the kettle", but not of "put the kettle on".
-fn Gist.is_bare_object(self) -> Bool {
-  @words.all(
-    word => word is "note" | "clue" | "kettle" | "the" | "that" | "your" | "just" | "ok" | "please"
-      | "dad" | "love"
-  )
+fn Gist.is_bare_object(self) -> Bool { not @words.any(is_verb_for_object) }
+
+fn has_each(asked: [Order], things: [Thing]) -> Bool {
+  things.all(thing => asked.any(order => order.thing() == thing))
 }
