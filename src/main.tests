@@ -157,3 +157,19 @@ test "asked what to fix, he doesn't take a kettle for an order to make tea" with
     expect output_of("fix\n{answer}\n").contains("You: {answer} > He had to ask.")
   })
 }
+
+test "a word that he knows, used in another sense, has him ask" with scenarios {
+  text = each(
+    "put the kettle down",
+    "hang it up",
+    "find the note",
+    "you're in the kitchen",
+    "I can hear you",
+    "see what's inside",
+    "what is in it?",
+  )
+
+  with_game(() => {
+    expect output_of("{text}\n").contains("You: {text} > He had to ask.")
+  })
+}
