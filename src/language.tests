@@ -85,3 +85,56 @@ test "no word is in two classes, where one would hide the other" {
     )
   }
 }
+
+// These tests put together English that's made of his own words, and see how little of it he takes
+// for an order. Their lists are written by hand.
+test "told to handle something, he does only what the whole phrase says" {
+  set_time_limit(120s)
+  verb = each("put", "take", "hang", "hold", "move", "return", "find")
+  for object in [
+    "it", "that one", "the key", "your passport", "the note", "the kettle", "the tea",
+  ] {
+    for place in ["", "up", "down", "back", "upstairs", "in there", "in the kitchen"] {
+      text = "{verb} {object} {place}".trim()
+      is_carried = verb is "take" | "move" | "return"
+        and place == "in the kitchen"
+        and object is not "the note" | "the kettle" | "the tea"
+      right: Order? = if text == "hold it" {
+        :wait
+      } else if is_carried {
+        :go(:kitchen)
+      } else {
+        none
+      }
+
+      expect (text, meaning(text, :hall)) == (text, right)
+    }
+  }
+}
+
+test "a remark or a question about a room doesn't send him there" {
+  room = each(Room.all)
+  for start in ["you're in", "you in", "are you in", "is it in", "what do you have in", "what"] {
+    expect (start, meaning("{start} the {room.name}", :hall)) == (start, none)
+  }
+}
+
+test "he repeats himself only if you couldn't hear" {
+  start = each("I can", "I do", "I will", "I can't", "I didn't")
+  for end in ["", "hear", "hear you", "hear that, Dad"] {
+    right: Order? = if start.ends_with("n't") and not end.is_empty() { :repeat } else { none }
+    expect (end, meaning("{start} {end}", :hall)) == (end, right)
+  }
+}
+
+test "a line about some thing isn't taken for a look at the room, or for small talk" {
+  start = each("look at", "see", "can you see", "describe", "what is", "where is", "how about")
+  for thing in ["it", "that one", "this one here", "what's inside", "what is in it"] {
+    expect (thing, meaning("{start} {thing}", :hall)) == (thing, none)
+  }
+}
+
+test "nor is a figure of speech taken at its word" {
+  text = each("I see", "see you", "no need to wait", "hang up, Dad", "you're breaking it")
+  expect meaning(text, :hall) is none
+}
