@@ -20,9 +20,12 @@
   this one has him ask his question again, so the question stays open.
 - **Should a guess use the earlier parts of an instruction?** It doesn't. If an answer crackles and
   what's left doesn't complete the instruction, he guesses from that line, as he would from any other.
-- **How much English does "never misinterpreted" cover?** His dictionary gives each word a fixed
-  sense. He asks about a word that isn't in it, but can't tell when one is used in another sense, so
-  "hang it up" has him wait, as "hang on" does.
+- **How much English does "never misinterpreted" cover?** He asks about a word that isn't in his
+  dictionary, and about the common phrases that use one in another sense, such as "hang it up". But he
+  pays almost no heed to word order, and none to the small words around a thing's name. So "try the
+  best coat on" searches it, "search the bottom of the drawer" searches the bottom drawer, and once he
+  has asked about the best coat, "tidy the room" tidies the coat. The alternative is to obey only a
+  fixed list of sentences, which would have him ask far more often.
 - **Can you lose?** The spec doesn't say. Without a cost, repeating every word would beat any line,
   so his phone has a battery, and the call ends when it's flat.
 
@@ -57,6 +60,9 @@
   it" means "what's in it?".
 - A bare "look" or "have a look" is an answer if he's asking about a thing that you could want
   searched. Otherwise it describes the room.
+- An order that names no thing needs its whole phrase. "Put the kettle down", "find the note", "I can
+  hear you", "you're in the kitchen" and "look at it" aren't orders to make tea, read, repeat, walk or
+  describe the room, and he asks. If the line crackled, half a phrase is enough for a guess.
 - While he's asking about a thing, "describe it" and "what is in it?" mean that thing, and get the
   reply that they would with its name.
 - To fill a gap, he prefers one of the last three things mentioned, then a habit, then something

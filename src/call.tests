@@ -122,7 +122,7 @@ test "how you talk to him matters" {
   plain = wins_in_100((order, _) => order.title())
   careful = wins_in_100((order, room) => "{terse(order)} ".repeat(1 + room.loss() / 25))
   nagging = wins_in_100((order, _) => "{order.title()} ".repeat(5))
-  expect (careful, plain, wordy, nagging) == (100, 93, 7, 0)
+  expect (careful, plain, wordy, nagging) == (100, 93, 6, 0)
 }
 
 // The claims say which of his lines he uses, and this checks that its words tell you so.

@@ -26,7 +26,7 @@ pub type Choice =
 
 pub type Question =
   | strange_word(Text)
-  | muddle  // the words go against each other
+  | muddle  // the words go against each other, or aren't in a sense that he knows
   | which(List<Order>)
 
 pub data Guess { order: Order, verb_from: Source, target_from: Source }
@@ -124,7 +124,10 @@ fn Mind.instruction_so_far(self, gist: Gist) -> Gist {
 fn question_about(gist: Gist) -> Question {
   if gist.strange_word is some(word) { return :strange_word(word) }
   options = gist.options()
-  if options.is_empty() { :muddle } else { :which(options) }
+
+  // An order such as "wait" has no missing part to ask for.
+  if options is [] | [:look | :repeat | :read | :wait | :tea | :chat] { return :muddle }
+  :which(options)
 }
 
 fn Mind.best_guess(self, gist: Gist) -> Guess? {

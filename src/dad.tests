@@ -392,3 +392,16 @@ test "any phrase can be cut in two, wherever he asks for the rest" {
     }
   }
 }
+
+test "he doesn't ask what to wait, or what to tea" {
+  text = each("go and wait", "go and read the note", "hang it up", "put the kettle down")
+  expect choice_after([text]) == :ask(:muddle)
+}
+
+test "half a phrase is enough for a guess, since the rest may have been lost" {
+  for (text, order) in [("hang ~", Order.wait), ("put ~ kettle ~", :tea), ("I ~ hear ~", :repeat)] {
+    expect choice_after([text]) == guessed(order, :heard, :heard)
+  }
+
+  expect choice_after(["could you ~ ~ the loft"]) == guessed(:go(:loft), :heard, :heard)
+}

@@ -5,7 +5,7 @@ import ./line { Word }
 import ./meaning
 import ./orders { Order, Verb }
 
-// Words that make no difference to an instruction that has its verb and names its target. One that
+// Words that make no difference to an instruction that has its verb and names a thing. One that
 // could, such as "out", "from", "other" or "under", mustn't be added, because Dad would then
 // misinterpret a line that he heard whole.
 const fillers: [Str] = [
@@ -52,7 +52,7 @@ pub data Gist {
   keywords: List<Text> = [],  // verbs, rooms and the names of things
   hints: List<Verb> = [],
   points_at: Pointer? = none,  // the last pointer, so "in here" is his surroundings
-  words: List<Text> = [],      // all of them, to tell an answer from a new instruction
+  words: List<Text> = [],      // all of them, since the small ones can change the sense
   is_negative: Bool = false,
   strange_word: Text? = none,  // the first that Dad doesn't know
 }
@@ -161,7 +161,12 @@ fn Gist.add(edit self, word: Str) {
 
 // Reads these words as the rest of an instruction that began with `start`.
 pub fn Gist.after(self, start: Gist) -> Gist {
-  Gist { ..self, keywords: start.keywords + @keywords, hints: start.hints + @hints }
+  Gist {
+    ..self,
+    keywords: start.keywords + @keywords,
+    hints: start.hints + @hints,
+    words: start.words + @words,
+  }
 }
 
 // Whether the word could be part of an instruction to do this.
@@ -189,6 +194,7 @@ pub fn Gist.names(self, thing: Thing) -> Bool {
 pub fn Gist.states(self, order: Order) -> Bool {
   if @is_negative or @strange_word is not none or not @allows(order) { return false }
   if @has_verb(:go) and not order.can_follow_go() { return false }
+  if order.thing() is none and @has_other_sense(order.verb()) { return false }
   if order is :go(room) {
     @has_room(room) and (@has_verb(:go) or @hints.is_empty())  // A room's name is enough.
   } else if order.thing() is some(thing) {
@@ -198,6 +204,14 @@ pub fn Gist.states(self, order: Order) -> Bool {
   } else {
     @has_verb(order.verb())
   }
+}
+
+// True of "hang it up", which lacks the "on" that would make it an order to wait.
+pub fn Gist.has_other_sense(self, verb: Verb) -> Bool {
+  @words.any(
+    word => orders.company(verb, word) is some(others)
+      and not others.any(other => @words.has(other))
+  )
 }
 
 // The orders that the words could be stating. "Search the tin" means one in this room, if any is.
@@ -244,7 +258,7 @@ pub fn Gist.options(self) -> List<Order> {
 pub fn Gist.as_asked(self) -> Gist {
   things = @options().map(order => order.thing())
   if things is [some(thing), ..] and things.all(other => other == thing) {
-    return Gist { keywords: [thing.adjective, thing.noun] }
+    return Gist { keywords: [thing.adjective, thing.noun], words: [thing.adjective, thing.noun] }
   }
 
   self
@@ -261,7 +275,7 @@ pub fn Gist.answers(self, start: Gist, room: Room) -> Bool {
   match @plain_order(room) {
     none => fits or @after(start).plain_order(room) is not none
     :look if @points_at == :surroundings => false
-    // "Have a look", "describe it", "what is in it?"
+    // "Have a look", "look around inside", "are you in it?"
     :look | :chat =>
       asked_about_things and (means_a_thing or asked.any(order => @has_verb(order.verb())))
     :repeat => fits and asked_about_things and means_a_thing  // "What's it say?"

@@ -18,7 +18,7 @@ pub spec fn means(said: [Text], order: Order, room: Room) -> Bool {
 
 // Whether the words say to do this, and none of them is unknown or says otherwise.
 pub spec fn gives(said: [Text], order: Order) -> Bool {
-  is_usable(said) and agrees_with(said, order) and match order {
+  is_usable(said) and agrees_with(said, order) and is_in_his_sense(said, order) and match order {
     :go(room) => said.has(room.name)
       and (says(said, :go) or every word in said { kind_of(word) is not :hint(_) })
     :search(thing) | :tidy(thing) | :fix(thing) =>
@@ -46,6 +46,15 @@ pub spec fn agrees_with(said: [Text], order: Order) -> Bool {
   }
 }
 
+// Whether each word has the company that it needs, if the order names no thing.
+pub spec fn is_in_his_sense(said: [Text], order: Order) -> Bool {
+  order.thing() is not none or every word in said {
+    if orders.company(order.verb(), word) is some(others) {
+      any other in others { said.has(other) }
+    }
+  }
+}
+
 pub spec fn says(said: [Text], verb: Verb) -> Bool {
   any word in said { verb.has_word(word) or kind_of(word) == :hint(verb) }
 }
@@ -64,9 +73,9 @@ pub spec fn is_answer_too(said: [Text], order: Order, asked: [Order], room: Room
   at_thing = last_pointer(said) is :inside | :thing
   has_asked_verb = any option in asked { says(said, option.verb()) }
   (every option in asked { option.thing() is not none }) and match order {
-    // "Have a look" or "describe it", but never "look around"
+    // "Have a look" or "look around inside", but never "look around"
     :look => last_pointer(said) != :surroundings and (at_thing or has_asked_verb)
-    // "What is in it?"
+    // "Are you in it?"
     :chat => at_thing or has_asked_verb
     // "What's it say?", but never "say it again"
     :repeat => at_thing
@@ -112,7 +121,9 @@ pub spec fn is_gist_of_line(gist: Gist, said: [Text]) -> Bool {
 
 // Whether the gist has all that matters in the words, and nothing that isn't in them.
 pub spec fn sums_up(gist: Gist, said: [Text]) -> Bool {
-  (every word in gist.keywords { said.has(word) and kind_of(word) == :keyword })
+  (every word in gist.words { said.has(word) })
+    and (every word in said { gist.words.has(word) })
+    and (every word in gist.keywords { said.has(word) and kind_of(word) == :keyword })
     and (every word in said {
       if kind_of(word) == :keyword { gist.keywords.has(word) }
     })

@@ -9,6 +9,16 @@ pub proof fn gist_states_what_words_give(gist: Gist, said: [Text], order: Order)
   claim gist.states(order) == gives(said, order)
 
   prove gist.keywords.is_empty() == not any word in said { kind_of(word) == :keyword }
+
+  gist_keeps_the_sense(gist, said, order)
+}
+
+proof fn gist_keeps_the_sense(gist: Gist, said: [Text], order: Order) {
+  require every word in gist.words { said.has(word) }
+  require every word in said { gist.words.has(word) }
+
+  claim is_in_his_sense(said, order)
+    == (order.thing() is not none or not gist.has_other_sense(order.verb()))
 }
 
 pub proof fn plain_order_is_the_meaning(gist: Gist, said: [Text], room: Room) {

@@ -29,6 +29,39 @@ pub fn Verb.has_word(self, word: Str) -> Bool { @words.has(word) }
 
 pub fn Verb.has_hint(self, word: Str) -> Bool { @hints().has(word) }
 
+// An order that names no thing rests on a word or two, which the words around them can give another
+// sense. So a word that's listed here counts toward the verb only in a line that has some of this
+// company for it. "Put the kettle on" is an order to make tea, and "put the kettle down" isn't.
+pub table company(verb: Verb, word: Str) -> [Str]? {
+  :go     | "you" or "youre" or "what"              => words_of_motion
+  :look   | "see"                                   => ["what", "whats", "around", "round"]
+  :look   | "it" or "one"                           => []
+  :look   | "this" or "that"                        => words_of_the_room
+  :look   | "in" or "inside" or "into" or "through" => words_of_the_room
+  :repeat | "hear"                                  => ["cant", "didnt"]
+  :repeat | "cant" or "didnt"                       => ["hear"]
+  :repeat | "breaking"                              => ["up"]
+  :read   | "take" or "find"                        => ["read"]
+  :wait   | "hang"                                  => ["on", "about"]
+  :wait   | "hold"                                  => ["on", "it"]
+  :wait   | "up" or "down" or "back" or "in"        => ["wait", "stay", "stop"]
+  :wait   | "upstairs" or "downstairs"              => ["wait", "stay", "stop"]
+  :wait   | "need"                                  => ["i"]
+  :wait   | "key" or "passport"                     => []
+  :tea    | "put" or "take" or "find"               => ["on", "make", "have"]
+  :tea    | "move" or "return"                      => ["make", "have"]
+  :chat   | "is" or "are" or "how" or "where"       => ["you"]
+  :chat   | "what"                                  => ["room"]
+  _       | "put"                                   => []
+  _       | _                                       => none
+}
+
+const words_of_motion: [Str] = [
+  "to", "into", "about", "try", "go", "walk", "head", "come", "get", "climb", "return", "move",
+]
+
+const words_of_the_room: [Str] = ["here", "room", "around", "round", "about", "what"]
+
 pub type Order =
   | go(Room)
   | search(Thing)
