@@ -405,3 +405,8 @@ test "half a phrase is enough for a guess, since the rest may have been lost" {
 
   expect choice_after(["could you ~ ~ the loft"]) == guessed(:go(:loft), :heard, :heard)
 }
+
+test "when an answer crackles, he still knows what he asked" {
+  expect choice_after(["loft", "search", "~ big ~"]).order() == :search(:big_trunk)
+  expect choice_after(["loft", "search trunk", "the ~ one"]).order() == :search(:big_trunk)
+}
