@@ -77,9 +77,18 @@ pub fn Mind.choose(self, heard: Heard) -> Choice {
   claim (result == :refrain) == any word in said { word is "dont" | "not" | "never" }
   claim if result.order() is some(order) { meaning.agrees_with(said, order) }
 
-  // Nor does he make up a verb if he heard one that would do. A room's name counts as a "go".
-  claim if result is :guess(guess) {
-    meaning.could_start(said, guess.order) or (guess.order is :go(room) and said.has(room.name))
+  // Nor does he make up a verb if he heard one that would do.
+  claim if result is :guess(guess) and not @is_scrap_of_answer(said) {
+    meaning.could_complete(said, guess.order)
+  }
+
+  // A guess at an answer keeps to the words that he asked about, as well as to the answer's own.
+  claim if result is :guess(guess) and @is_scrap_of_answer(said) and @unfinished is some(start) {
+    every earlier: List<Text> {
+      if meaning.sums_up(start.as_asked(), earlier) and meaning.is_usable(earlier) {
+        meaning.could_complete(earlier + said, guess.order)
+      }
+    }
   }
 
   gist = gist_of(heard.words)
@@ -113,6 +122,11 @@ pub fn Mind.choose(self, heard: Heard) -> Choice {
 pub spec fn Mind.could_be_answer(self, said: [Text]) -> Bool {
   @unfinished is some(start)
     and not meaning.is_new_instruction(said, start.as_asked().options(), @room)
+}
+
+// Whether the words fit his question, and are no instruction by themselves.
+pub spec fn Mind.is_scrap_of_answer(self, said: [Text]) -> Bool {
+  @is_fitting_answer(said) and every order: Order { not means(said, order, @room) }
 }
 
 // An answer is read together with the words that he asked about, and any other line by itself.

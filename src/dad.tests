@@ -410,3 +410,21 @@ test "when an answer crackles, he still knows what he asked" {
   expect choice_after(["loft", "search", "~ big ~"]).order() == :search(:big_trunk)
   expect choice_after(["loft", "search trunk", "the ~ one"]).order() == :search(:big_trunk)
 }
+
+test "whatever is lost of an answer, he does one of the things that he asked about" (
+  conversation: Conversation,
+  thing: Thing,
+  verb: u8,
+  given: u8,
+  mask: u8,
+) {
+  var mind = mind_after(conversation)
+  _ = mind.listen(hear("go to the {thing.room.name}"))
+  words = line.words_of("{["search", "tidy", "fix", "remember"][verb % 4]} {thing.title()}")
+  start = fragment(words.join(" "), given)
+  if mind.listen(Heard { words: start, crackled: false }) is not :ask(:which(_)) { return }
+
+  answer = fragment(words.filter(word => not start.has(word)).join(" "), mask)
+  order = mind.choose(Heard { words: answer, crackled: true }).order() else panic("he gave up")
+  for word in start + answer { expect order.title().words().has(word) }
+}

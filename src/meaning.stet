@@ -104,6 +104,12 @@ pub spec fn could_start(said: [Text], order: Order) -> Bool {
       or every other: Order { not (agrees_with(said, other) and says(said, other.verb())) })
 }
 
+// Whether the order is a fair guess from what's left of a line. A room's name counts as a "go".
+pub spec fn could_complete(said: [Text], order: Order) -> Bool {
+  could_start(said, order)
+    or (order is :go(room) and said.has(room.name) and agrees_with(said, order))
+}
+
 // What the line ends up pointing at. Nothing before a "look" counts.
 spec fn last_pointer(said: [Text]) -> Pointer? {
   last = said.last() else return none
