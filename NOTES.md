@@ -18,8 +18,6 @@
   this is the one known exception to the rule about parts.
 - **Does "say that again" replace an unfinished instruction?** Any other whole instruction does. But
   this one has him ask his question again, so the question stays open.
-- **Should a guess use the earlier parts of an instruction?** It doesn't. If an answer crackles and
-  what's left doesn't complete the instruction, he guesses from that line, as he would from any other.
 - **How much English does "never misinterpreted" cover?** He asks about a word that isn't in his
   dictionary, and about the common phrases that use one in another sense, such as "hang it up". But he
   pays almost no heed to word order, and none to the small words around a thing's name. So "try the
@@ -65,6 +63,9 @@
   describe the room, and he asks. If the line crackled, half a phrase is enough for a guess.
 - While he's asking about a thing, "describe it" and "what is in it?" mean that thing, and get the
   reply that they would with its name.
+- If a line crackles while he has a question open, and what's left fits the question, he guesses one
+  of the things that he asked about. He does so even if nothing is left. If what's left is an order by
+  itself, as "kitchen" is, or doesn't fit, he guesses from that line alone.
 - To fill a gap, he prefers one of the last three things mentioned, then a habit, then something
   nearby that he hasn't tried. A missing verb is the one from the turn before, or his habit with that
   thing, or "search" if he has already fiddled with it. He makes tea unasked at most once.

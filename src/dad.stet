@@ -114,7 +114,25 @@ pub fn Mind.choose(self, heard: Heard) -> Choice {
   }
 
   if instruction.plain_order(@room) is some(order) { return :obey(order) }
-  if heard.crackled and @best_guess(gist) is some(guess) { return :guess(guess) }
+
+  // Words that give an order by themselves, such as "kitchen", may be what's left of a new one.
+  basis = if gist.plain_order(@room) is none { instruction } else { gist }
+  proof scraps_are_read_with_the_question(self, gist, said)
+  proof guess_completes_the_words(self, gist, said)
+  proof if @unfinished is some(start) and @is_scrap_of_answer(said) {
+    prove every earlier: List<Text> {
+      if meaning.sums_up(start.as_asked(), earlier)
+          and meaning.is_usable(earlier)
+          and @best_guess(basis) is some(guess) {
+        meaning.could_complete(earlier + said, guess.order)
+      }
+    } by {
+      meaning.gists_add_up(start.as_asked(), earlier, gist, said)
+      guess_completes_the_words(self, basis, earlier + said)
+    }
+  }
+
+  if heard.crackled and @best_guess(basis) is some(guess) { return :guess(guess) }
   :ask(question_about(instruction))
 }
 

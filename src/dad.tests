@@ -411,6 +411,12 @@ test "when an answer crackles, he still knows what he asked" {
   expect choice_after(["loft", "search trunk", "the ~ one"]).order() == :search(:big_trunk)
 }
 
+test "what's left of a new instruction isn't made to fit his question" {
+  expect choice_after(["loft", "search", "~ ~ the kitchen"]).order() == :go(:kitchen)
+  expect choice_after(["loft", "search", "go ~ the ~"]).order() is :go(_)
+  expect choice_after(["loft", "search trunk", "tidy ~ suitcase"]).order() is :tidy(_)
+}
+
 test "whatever is lost of an answer, he does one of the things that he asked about" (
   conversation: Conversation,
   thing: Thing,
