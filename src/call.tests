@@ -144,3 +144,9 @@ test "his report names what he did, and what he did it to" {
     }
   }
 }
+
+test "a chore in another room, which he doesn't do, costs only a reply" {
+  var call = Call(1)
+  expect said(call.tell("fix the big trunk").reply).contains("Get me there first")
+  expect call.battery == full_battery - 4 - 3
+}
