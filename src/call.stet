@@ -129,8 +129,15 @@ pub fn Call.say(edit self, words: [Word]) -> Exchange {
     }
   }
 
-  // The turn costs what it should, so the call can't go on for ever.
-  claim @battery == max(old @battery - words.size - seconds_for(result.choice.order()), 0)
+  // You pay for your words, and for no more than he really did. So the call can't go on for ever.
+  claim @battery == max(
+    old @battery - words.size - match result.choice.order() {
+      :tea => 15
+      :tidy(thing) | :fix(thing) if thing.room == result.room => 8
+      else => 3
+    },
+    0,
+  )
   claim @battery < old @battery
 
   room = @mind.room
