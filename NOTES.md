@@ -71,7 +71,8 @@
   thing, or "search" if he has already fiddled with it. He makes tea unasked at most once.
 - The trail is two notes, a key and a locked strongbox. The key and the strongbox are in the loft and
   the cellar, one in each, and he can find them in either order. You win as soon as he has both.
-- Tidying or fixing costs 8 seconds in place of 3, and tea costs 15 and takes him to the kitchen.
+- Tidying or fixing costs 8 seconds in place of 3, if the thing is in his room. Tea costs 15, and takes
+  him to the kitchen.
 - A line with more words than there are seconds left isn't sent, and costs nothing. The battery
   always lasts to the end of his reply, so he can find the passport with his last second.
 - `quit`, `exit`, `bye` and the end of the input hang up too. However the call ends, the transcript is

@@ -151,7 +151,8 @@ pub fn Call.say(edit self, words: [Word]) -> Exchange {
   reply = line.transmit(line.words_of(reply_text), @mind.room.loss(), edit @rng)
 
   // The battery always lasts until he has finished his reply.
-  @battery = max(@battery - words.size - seconds_for(choice.order()), 0)
+  done = if choice.order() is some(order) and order.is_at_hand(room) { order } else { none }
+  @battery = max(@battery - words.size - seconds_for(done), 0)
   exchange = Exchange { room, instruction, choice, reply }
   @exchanges.push(exchange)
   exchange
