@@ -173,3 +173,15 @@ test "a word that he knows, used in another sense, has him ask" with scenarios {
     expect output_of("{text}\n").contains("You: {text} > He had to ask.")
   })
 }
+
+test "a command is still free with a full stop after it" with scenarios {
+  command = each("map", "Help", "hang up", "quit", "exit", "Bye")
+  mark = each(".", "!", "?", " ...")
+  with_game(() => {
+    expect output_of("{command}{mark}\nhello\n") == output_of("{command}\nhello\n")
+  })
+}
+
+test "a question mark alone asks for help" with scenarios {
+  with_game(() => { expect output_of("?\n") == output_of("help\n") })
+}
