@@ -75,5 +75,6 @@
   him to the kitchen.
 - A line with more words than there are seconds left isn't sent, and costs nothing. The battery
   always lasts to the end of his reply, so he can find the passport with his last second.
+- `map`, `help` and `hang up` work with any capitals or punctuation around them, but with no other word.
 - `quit`, `exit`, `bye` and the end of the input hang up too. However the call ends, the transcript is
   printed and the exit code is 0. If the input can't be read, there's an error and the code is 1.

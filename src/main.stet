@@ -1,6 +1,7 @@
 // The game's loop, which reads whole lines and prints whole lines.
 import cli
 import io
+import unicode
 import ./call { Call }
 import ./line
 import ./screen
@@ -23,6 +24,13 @@ table command(typed: Str) -> Command? {
   else                                   => none
 }
 
+// Capitals and the punctuation around a command make no difference.
+fn command_in(words: [line.Word]) -> Command? {
+  typed = words.join(" ").lower_ascii()
+  bare = unicode.trim_where(typed, c => c == ' ' or unicode.is_punctuation_or_symbol(c))
+  command(typed) else command(bare)
+}
+
 // Returns when the call ends, the player hangs up or the input runs out.
 fn play(edit phone: Call) {
   var input = io.stdin()
@@ -30,7 +38,7 @@ fn play(edit phone: Call) {
   while phone.ending() is none {
     typed = input.read_line() else return
     words = line.words_of(typed.utf8_lossy())
-    match command(words.join(" ").lower_ascii()) {
+    match command_in(words) {
       :help => Console.print(screen.help())
       :map => Console.print(screen.map())
       :hang_up => return
