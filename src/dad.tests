@@ -434,3 +434,7 @@ test "whatever is lost of an answer, he does one of the things that he asked abo
   order = mind.choose(Heard { words: answer, crackled: true }).order() else panic("he gave up")
   for word in start + answer { expect order.title().words().has(word) }
 }
+
+test "a don't that's typed with an accent for its apostrophe still holds him back" {
+  expect choice_after(["don´t go ~ the cellar"]) == :refrain
+}
