@@ -138,3 +138,11 @@ test "nor is a figure of speech taken at its word" {
   text = each("I see", "see you", "no need to wait", "hang up, Dad", "you're breaking it")
   expect meaning(text, :hall) is none
 }
+
+test "an apostrophe is the same however it's typed" {
+  mark = each("’", "‘", "`", "´", "ʼ", "′", "")
+  for word in ["don't", "can't", "didn't", "what's", "you're", "let's"] {
+    typed = line.words_of(word.replace("'", mark))
+    expect (word, usual_words(typed)) == (word, usual_words(line.words_of(word)))
+  }
+}
