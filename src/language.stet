@@ -41,10 +41,15 @@ pub table pointer(word: Str) -> Pointer? {
   else                                    => none
 }
 
+// Keyboards and autocorrection give all of these for an apostrophe.
+const apostrophes: [Str] = ["'", "’", "‘", "`", "´", "ʼ", "′"]
+
 // Drops capitals, apostrophes and the punctuation around a word.
 fn bare(word: Str) -> Text {
   trimmed = unicode.trim_where(word, unicode.is_punctuation_or_symbol)
-  unicode.lower(trimmed).replace("'", "").replace("’", "")
+  var plain = unicode.lower(trimmed)
+  for mark in apostrophes { plain = plain.replace(mark, "") }
+  plain
 }
 
 // The words of a line that matter.
