@@ -15,7 +15,12 @@
   kettle". "Put the kettle on" and "read the note" are always instructions.
 - **What if a cut changes a word's meaning?** "Look in" means "search it", so after it "here" has him
   ask again, though "look in here" describes the room. Two rules pull against each other there, and
-  this is the one known exception to the rule about parts.
+  this is the one known exception to the rule about parts. It costs one more question, and never a
+  wrong action. The alternative is for "look in here" to ask what to search, but then it would search
+  a thing that he had just asked about.
+- **Should a word that he doesn't know stop him when the line crackles?** It doesn't, since he fills
+  in whatever he can't make out. So "you mustn't go ~~~ the cellar" sends him there. The alternative
+  is to ask about the word, as he does on a clear line, which would make him guess less often.
 - **Does "say that again" replace an unfinished instruction?** Any other whole instruction does. But
   this one has him ask his question again, so the question stays open.
 - **How much English does "never misinterpreted" cover?** He asks about a word that isn't in his
@@ -43,8 +48,9 @@
   and 8% for each wall, for each word separately. Your words use the room where he's listening, and
   his reply uses the room where he ends up.
 - A word is whatever lies between spaces. Square brackets that you type become round ones.
-- He takes one instruction to a line. If he hears two, he asks for one thing at a time. If it's about
-  a thing in another room, he says so and stays put.
+- He takes one instruction to a line. If he hears two, he asks for one thing at a time, though a weak
+  verb gives way, so "search the best coat and come back" is a search. If it's about a thing in another
+  room, he says so and stays put.
 - After "don't", "not" or "never", he does nothing on that turn. If that word is lost, he does the
   rest.
 - He asks about a word that he doesn't know if the line was whole, and ignores it if the line
@@ -78,3 +84,4 @@
 - `map`, `help` and `hang up` work with any capitals or punctuation around them, but with no other word.
 - `quit`, `exit`, `bye` and the end of the input hang up too. However the call ends, the transcript is
   printed and the exit code is 0. If the input can't be read, there's an error and the code is 1.
+  Ctrl-C stops the program at once, with no transcript.
