@@ -92,7 +92,6 @@ pub fn Mind.choose(self, heard: Heard) -> Choice {
   }
 
   gist = gist_of(heard.words)
-  proof meaning.gist_states_what_words_give(gist, said, :look)
   proof meaning.plain_order_is_the_meaning(gist, said, @room)
   prove every order: Order { gist.allows(order) == meaning.agrees_with(said, order) }
   proof if @unfinished is some(start) and gist.plain_order(@room) is some(order) {
@@ -126,9 +125,6 @@ pub fn Mind.choose(self, heard: Heard) -> Choice {
           and @best_guess(basis) is some(guess) {
         meaning.could_complete(earlier + said, guess.order)
       }
-    } by {
-      meaning.gists_add_up(start.as_asked(), earlier, gist, said)
-      guess_completes_the_words(self, basis, earlier + said)
     }
   }
 
