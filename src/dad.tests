@@ -438,3 +438,13 @@ test "whatever is lost of an answer, he does one of the things that he asked abo
 test "a don't that's typed with an accent for its apostrophe still holds him back" {
   expect choice_after(["don´t go ~ the cellar"]) == :refrain
 }
+
+test "the word that he asks about on a crackly line is the first that he doesn't know" {
+  for (text, word) in [
+    ("~ mustn't go to the cellar", "mustnt"),
+    ("you shouldn't fix ~ coffee jar", "shouldnt"),
+    ("leave ~ biscuit tin alone", "leave"),
+  ] {
+    expect choice_after([text]) == :ask(:strange_word(word))
+  }
+}

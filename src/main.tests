@@ -5,9 +5,9 @@ import ./orders { Order }
 
 fn with_game(scene: fn()) { scenarios.run(main, autostart: false, scene) }
 
-// Plays seed 7, and returns all that's printed, with single spaces between its words.
-fn output_of(input: [u8]) -> Text {
-  outcome = run_command("--seed 7", input: input)
+// Plays a call, and returns all that's printed, with single spaces between its words.
+fn output_of(input: [u8], seed: Int = 7) -> Text {
+  outcome = run_command("--seed {seed}", input: input)
   expect outcome.exit_code == 0 and outcome.stderr == ""
   outcome.stdout.words().list().join(" ")
 }
@@ -184,4 +184,48 @@ test "a command is still free with a full stop after it" with scenarios {
 
 test "a question mark alone asks for help" with scenarios {
   with_game(() => { expect output_of("?\n") == output_of("help\n") })
+}
+
+// Checks the last turn of a call: your line as it's written down, what he made of it, and the time.
+fn expect_last_turn(seed: Int, lines: [Str], entry: Str, battery: Int) {
+  output = output_of(lines.join("\n"), seed)
+  expect output.contains("battery {battery}s) You hang up.")
+  expect output.split_text("You: ").last() is some(last) and last.starts_with(entry)
+}
+
+test "he asks about a word that he doesn't know, though the line crackled" with scenarios {
+  with_game(() => {
+    warning = ["garage", "you mustn't go to the cellar"]
+    expect_last_turn(9, warning, "[you] mustn't go to the cellar > He had to ask.", 107)
+    expect output_of("{warning.join("\n")}\nwait", 9).contains("3. In the garage")
+    expect_last_turn(
+      6,
+      ["kitchen", "you shouldn't fix the coffee jar"],
+      "you shouldn't fix [the] coffee jar > He had to ask.",
+      107,
+    )
+    expect_last_turn(
+      8,
+      ["kitchen", "leave the biscuit tin alone"],
+      "leave [the] biscuit tin alone > He had to ask.",
+      108,
+    )
+  })
+}
+
+test "he goes by the rest if he knows all the words that are left" with scenarios {
+  with_game(() => {
+    expect_last_turn(
+      39,
+      ["garage", "you mustn't go to the cellar"],
+      "you [mustn't] go to the cellar > He took that to mean \"go to the cellar\".",
+      107,
+    )
+    expect_last_turn(
+      7,
+      ["kitchen", "search the biscuit tin"],
+      "search the [biscuit] tin > He guessed \"search the biscuit tin\"",
+      109,
+    )
+  })
 }
