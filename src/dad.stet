@@ -77,7 +77,15 @@ pub fn Mind.choose(self, heard: Heard) -> Choice {
   claim (result == :refrain) == any word in said { word is "dont" | "not" | "never" }
   claim if result.order() is some(order) { meaning.agrees_with(said, order) }
 
-  // Nor does he make up a verb if he heard one that would do.
+  // He never acts on a line with a word that he doesn't know, whether or not it crackled. He asks
+  // about such a word, unless there's a "don't" too, and about no other.
+  spec has_strange_word = any word in said { language.kind_of(word) == :strange }
+  claim if has_strange_word { result is :refrain | :ask(:strange_word(_)) }
+  claim if result is :ask(:strange_word(word)) {
+    said.has(word) and language.kind_of(word) == :strange
+  }
+
+  // He doesn't make up a verb if he heard one that would do.
   claim if result is :guess(guess) and not @is_scrap_of_answer(said) {
     meaning.could_complete(said, guess.order)
   }

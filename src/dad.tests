@@ -448,3 +448,18 @@ test "the word that he asks about on a crackly line is the first that he doesn't
     expect choice_after([text]) == :ask(:strange_word(word))
   }
 }
+
+test "after any conversation, a strange word among any others has him ask and start afresh" (
+  conversation: Conversation,
+  scrap: Scrap,
+  place: u8,
+) {
+  var mind = mind_after(conversation), words = fragment(scrap.phrase.text(), scrap.mask)
+  before = copy mind
+  words.insert(Int(place) % (words.size + 1), "avoid")
+  expect mind.listen(Heard { words, crackled: scrap.crackled }) == :ask(:strange_word("avoid"))
+  expect (mind.room, mind.done, mind.unfinished) == (before.room, before.done, none)
+
+  words.push("never")
+  expect before.choose(Heard { words, crackled: scrap.crackled }) == :refrain
+}

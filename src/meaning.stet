@@ -140,5 +140,8 @@ pub spec fn sums_up(gist: Gist, said: [Text]) -> Bool {
       if kind_of(word) is :hint(verb) { gist.hints.has(verb) }
     })
     and gist.is_negative == (any word in said { kind_of(word) == :negative })
-    and (gist.strange_word is not none) == (any word in said { kind_of(word) == :strange })
+    and match gist.strange_word {
+      some(word) => said.has(word) and kind_of(word) == :strange
+      none => every word in said { kind_of(word) != :strange }
+    }
 }
