@@ -18,9 +18,6 @@
   this is the one known exception to the rule about parts. It costs one more question, and never a
   wrong action. The alternative is for "look in here" to ask what to search, but then it would search
   a thing that he had just asked about.
-- **Should a word that he doesn't know stop him when the line crackles?** It doesn't, since he fills
-  in whatever he can't make out. So "you mustn't go ~~~ the cellar" sends him there. The alternative
-  is to ask about the word, as he does on a clear line, which would make him guess less often.
 - **Does "say that again" replace an unfinished instruction?** Any other whole instruction does. But
   this one has him ask his question again, so the question stays open.
 - **How much English does "never misinterpreted" cover?** He asks about a word that isn't in his
@@ -39,6 +36,7 @@
    An instruction given in parts, in answer to his questions and with no word lost, gets the same
    action as it would in one line.
 3. When he fills in missing words, he never goes against the words that he did hear.
+   He never acts on a line in which he heard a word that he doesn't know.
 4. The transcript shows exactly which words were lost, in each direction.
 5. The deeper he goes into the house, the worse the line gets.
 6. The passport can always be found by following the notes, and every call comes to an end.
@@ -53,8 +51,9 @@
   room, he says so and stays put.
 - After "don't", "not" or "never", he does nothing on that turn. If that word is lost, he does the
   rest.
-- He asks about a word that he doesn't know if the line was whole, and ignores it if the line
-  crackled. If the words that he hears contradict each other, he asks even then.
+- If a word that he doesn't know reaches him, he asks about it and does nothing, whether or not the
+  line crackled. A "don't" still comes first. If the word is lost, he goes by the rest.
+- If the words that he hears contradict each other, he asks, even if the line crackled.
 - While he asks for the missing parts of an instruction, he keeps each answer that fits the earlier
   ones. One that doesn't fit starts a new instruction. He also drops the unfinished one after a
   "don't", a word that he has to ask about, or words that contradict each other.

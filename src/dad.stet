@@ -107,6 +107,7 @@ pub fn Mind.choose(self, heard: Heard) -> Choice {
   }
 
   if gist.is_negative { return :refrain }
+  if gist.strange_word is some(word) { return :ask(:strange_word(word)) }
 
   instruction = @instruction_so_far(gist)
   proof if @unfinished is some(start) and @could_be_answer(said) {
@@ -158,7 +159,6 @@ fn Mind.instruction_so_far(self, gist: Gist) -> Gist {
 }
 
 fn question_about(gist: Gist) -> Question {
-  if gist.strange_word is some(word) { return :strange_word(word) }
   options = gist.options()
 
   // An order such as "wait" has no missing part to ask for.
