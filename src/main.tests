@@ -229,3 +229,30 @@ test "he goes by the rest if he knows all the words that are left" with scenario
     )
   })
 }
+
+test "a figure of speech about a thing has him ask" with scenarios {
+  with_game(() => {
+    expect_last_turn(0, ["try the best coat on"], "try the best coat on > He had to ask.", 112)
+    expect_last_turn(0, ["the best coat", "try it on"], "try it on > He had to ask.", 108)
+    expect_last_turn(0, ["the best coat", "tidy the room"], "tidy the room > He had to ask.", 108)
+    expect_last_turn(
+      0,
+      ["lounge", "search the bottom of the drawer"],
+      "search the bottom of the drawer > He had to ask.",
+      107,
+    )
+  })
+}
+
+test "the same small words do no harm in a plain instruction" with scenarios {
+  (text, reply) = each(
+    ("try the best coat", best_coat_searched),
+    ("come on, search the best coat", best_coat_searched),
+    ("search the best coat in this room", best_coat_searched),
+    ("search the top drawer in the living room", "Get me there first"),
+    ("the best coat\ntidy it", "I've tidied the best coat."),
+    ("have a cup of tea", "He took that to mean \"make some tea\"."),
+  )
+
+  with_game(() => { expect output_of(text, 0).contains(reply) })
+}
