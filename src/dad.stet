@@ -4,7 +4,7 @@ part dad_promises
 import ./house { Room, Thing }
 import ./language { Gist, gist_of }
 import ./line { Heard }
-import ./meaning { means }
+import ./meaning { is_figure_of_speech, means }
 import ./orders { Order, Verb }
 
 const max_topics = 3
@@ -58,16 +58,31 @@ pub fn Mind.choose(self, heard: Heard) -> Choice {
 
   // He obeys the order that the words mean, and no other, unless they could answer his question.
   claim if not @could_be_answer(said) {
-    every order: Order { (result == :obey(order)) == means(said, order, @room) }
+    every order: Order {
+      if means(said, order, @room) {
+        result == response(order, said, heard.crackled)
+      } else {
+        result != :obey(order)
+      }
+    }
   }
 
   // If they could, he obeys what they mean after the words that he asked about, and nothing else.
   claim if @could_be_answer(said) and @unfinished is some(start) {
     every earlier: List<Text>, order: Order {
       if meaning.sums_up(start.as_asked(), earlier) and meaning.is_usable(earlier) {
-        (result == :obey(order)) == means(earlier + said, order, @room)
+        if means(earlier + said, order, @room) {
+          result == response(order, start.words + said, heard.crackled)
+        } else {
+          result != :obey(order)
+        }
       }
     }
+  }
+
+  // He never obeys a figure of speech that he heard whole, in one line or in parts.
+  claim if result is :obey(order) and not heard.crackled {
+    not is_figure_of_speech(@words_so_far(said), order)
   }
 
   // He never guesses at a whole line.
@@ -139,6 +154,16 @@ pub fn Mind.choose(self, heard: Heard) -> Choice {
 
   if heard.crackled and @best_guess(basis) is some(guess) { return :guess(guess) }
   :ask(question_about(instruction))
+}
+
+// To obey, unless the words are a figure of speech and none was lost.
+spec fn response(order: Order, words: [Text], crackled: Bool) -> Choice {
+  if is_figure_of_speech(words, order) and not crackled { :ask(:muddle) } else { :obey(order) }
+}
+
+// These words, after those of any earlier parts of the same instruction.
+pub spec fn Mind.words_so_far(self, said: [Text]) -> [Text] {
+  if @could_be_answer(said) and @unfinished is some(start) { start.words + said } else { said }
 }
 
 // Whether he has a question open, and these words aren't a new instruction in their own right.

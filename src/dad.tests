@@ -463,3 +463,82 @@ test "after any conversation, a strange word among any others has him ask and st
   words.push("never")
   expect before.choose(Heard { words, crackled: scrap.crackled }) == :refrain
 }
+
+// In these, V is a verb, A is a thing's adjective, N is its noun and R is its room.
+fn filled_in(pattern: Str, order: Order) -> Text {
+  thing = order.thing() else panic("the order is about no thing")
+  room = if thing.room == :lounge { "living room" } else { thing.room.name }
+  named = pattern.replace("A", thing.adjective).replace("N", thing.noun)
+  named.replace("V", order.verb().name).replace("R", room)
+}
+
+// Each | is a cut. He has to ask after each part but the last, and end up just as he does when
+// they're all in one line.
+fn expect_whole_or_in_parts(text: Str, right: Choice) {
+  var mind = Mind {}
+  parts = text.split('|').list()
+  for part in parts[..parts.size - 1] { expect mind.listen(hear(part)) is :ask(:which(_)) }
+
+  expect (text, mind.listen(hear(parts[parts.size - 1]))) == (text, right)
+  expect mind.unfinished is none
+  expect (text, choice_after([parts.join(" ")])) == (text, right)
+}
+
+test "whatever the thing and the verb, a figure of speech has him ask and start afresh" {
+  set_time_limit(120s)
+  thing = each(Thing.all)
+  for order in orders.all.filter(order => order.thing() == thing) {
+    for pattern in [
+      "V the N of|the A one",
+      "the A of the N|V it",
+      "the A N|V some of it",
+      "the A N|V the room",
+      "the A N|V up this room, Dad",
+      "V the room|the A N",
+      "the room|the A N|ok|V it",
+      "the A N in this room|V the room",
+      "the A N in the R|V the room",
+      "the A N|V in this room",
+    ] {
+      expect_whole_or_in_parts(filled_in(pattern, order), :ask(:muddle))
+    }
+  }
+
+  for pattern in ["try on|the A N", "try|the A N on", "the A N|try it on", "on the A N|ok|try it"] {
+    expect_whole_or_in_parts(filled_in(pattern, :search(thing)), :ask(:muddle))
+  }
+}
+
+test "whatever the thing and the verb, a room that says where it is does no harm" {
+  set_time_limit(120s)
+  thing = each(Thing.all)
+  for order in orders.all.filter(order => order.thing() == thing) {
+    for pattern in [
+      "V|the A N in this room",
+      "the A N|V it in the R",
+      "the A N in|that|room|V it",
+      "V in the|room|the A N",
+      "in this|room, V the A N",
+      "V the R|the A N",
+      "the A N|V the R one",
+      "V V|A A N N in in your your room room",
+    ] {
+      expect_whole_or_in_parts(filled_in(pattern, order), :obey(order))
+    }
+  }
+}
+
+test "a room that has the verb to itself doesn't say where the thing is" {
+  text = each("the top drawer|tidy the living room", "the best coat|what's in the room?")
+  expect_whole_or_in_parts(text, :ask(:muddle))
+}
+
+test "a figure of speech doesn't spoil the next instruction" {
+  start = each("try on", "the bottom of the drawer", "tidy the room", "try the best coat on")
+  expect choice_after([start, "try the best coat"]) == :obey(:search(:best_coat))
+}
+
+test "on a crackly line he takes a figure of speech at its word" {
+  text = each("try ~ best coat on", "search the best coat ~ this room")
+  expect choice_after([text]) == :obey(:search(:best_coat))
+}

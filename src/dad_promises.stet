@@ -67,11 +67,67 @@ pub spec fn Mind.is_fitting_answer(self, said: [Text]) -> Bool {
     and any option in start.as_asked().options() { meaning.could_start(said, option) }
 }
 
+// With no word lost, he obeys no figure of speech, however it's spread over the parts.
+pub proof fn figure_of_speech_in_parts_is_not_obeyed(turns: [Turn], order: Order) {
+  require turns.size > 0, is_question_and_answer(turns), turns[0].mind.unfinished is none
+  require turns[turns.size - 1].choice == :obey(order), not turns[turns.size - 1].heard.crackled
+
+  claim not is_figure_of_speech(turns.flat_map(turn => turn.said), order)
+
+  no_word_is_forgotten(turns, turns.size - 1)
+}
+
+// The words that he reads on a turn are those of every part so far.
+proof fn no_word_is_forgotten(turns: [Turn], at: Int) {
+  require 0 <= at < turns.size, is_question_and_answer(turns), turns[0].mind.unfinished is none
+  decreases at
+
+  claim turns[at].words_so_far() == turns[..at + 1].flat_map(turn => turn.said)
+
+  if at > 0 {
+    no_word_is_forgotten(turns, at - 1)
+    question_keeps_every_word(turns[at - 1])
+    prove turns[..at + 1] == turns[..at] + [turns[at]]
+  }
+}
+
+spec fn Turn.words_so_far(self) -> [Text] { @mind.words_so_far(@said) }
+
+proof fn question_keeps_every_word(turn: Turn) {
+  require turn.is_real(), turn.choice is :ask(:which(_))
+  require turn.mind.unfinished is none
+    or (turn.mind.could_be_answer(turn.said) and turn.mind.is_fitting_answer(turn.said))
+
+  claim turn.next.unfinished is some(start) and start.words == turn.words_so_far()
+
+  if turn.mind.unfinished is some(start) { fitting_answer_is_taken(turn, start) }
+}
+
+proof fn fitting_answer_is_taken(turn: Turn, start: Gist) {
+  require turn.is_real(), turn.mind.unfinished == start
+  require turn.mind.could_be_answer(turn.said), turn.mind.is_fitting_answer(turn.said)
+
+  claim gist_of(turn.heard.words).answers(start.as_asked(), turn.mind.room)
+
+  spec gist = gist_of(turn.heard.words)
+  meaning.options_are_what_it_could_start(gist, turn.said)
+  meaning.plain_order_is_the_meaning(gist, turn.said, turn.mind.room)
+  if gist.plain_order(turn.mind.room) is some(order) {
+    meaning.answers_are_told_from_instructions(
+      gist,
+      turn.said,
+      start.as_asked(),
+      order,
+      turn.mind.room,
+    )
+  }
+}
+
 // An instruction in any number of parts gets the action that its words would in one line.
 pub proof fn parts_add_up(turns: [Turn], line: Turn, order: Order) {
   require turns.size > 0, is_question_and_answer(turns), turns[0].mind.unfinished is none
   require line.is_real(), line.mind == turns[0].mind, line.said == turns.flat_map(turn => turn.said)
-  require line.choice == :obey(order)
+  require line.choice == :obey(order), not line.heard.crackled
 
   // This only keeps the proof's lists within the size of a real one. No battery comes near it.
   require line.said.size + 2 * turns.size <= Size.max_items()
@@ -82,6 +138,7 @@ pub proof fn parts_add_up(turns: [Turn], line: Turn, order: Order) {
 
   if turns.size > 1 {
     first_part_is_kept(turns[0])
+    no_word_is_forgotten(turns, turns.size - 1)
     rest_adds_up(turns, 1, turns[0].said, line.said[turns[0].said.size..], order)
   }
 }
@@ -107,6 +164,7 @@ proof fn rest_adds_up(turns: [Turn], at: Int, earlier: [Text], rest: [Text], ord
     turns[at].mind.is_asking_about(earlier)
   require rest == turns[at..].flat_map(turn => turn.said)
   require means(earlier + rest, order, turns[at].mind.room)
+  require not is_figure_of_speech(turns[turns.size - 1].words_so_far(), order)
   require earlier.size + rest.size + 2 * (turns.size - at) <= Size.max_items()
   decreases turns.size - at
 
@@ -164,19 +222,7 @@ proof fn answer_is_kept(turn: Turn, start: Gist, kept: [Text]) {
   claim turn.next.is_asking_about(kept + turn.said) and turn.next.room == turn.mind.room
 
   spec gist = gist_of(turn.heard.words)
-  meaning.options_are_what_it_could_start(gist, turn.said)
-  meaning.plain_order_is_the_meaning(gist, turn.said, turn.mind.room)
-  if gist.plain_order(turn.mind.room) is some(order) {
-    meaning.answers_are_told_from_instructions(
-      gist,
-      turn.said,
-      start.as_asked(),
-      order,
-      turn.mind.room,
-    )
-  }
-
-  prove gist.answers(start.as_asked(), turn.mind.room)
+  fitting_answer_is_taken(turn, start)
   meaning.gists_add_up(start.as_asked(), kept, gist, turn.said)
   meaning.plain_order_is_the_meaning(gist.after(start.as_asked()), kept + turn.said, turn.mind.room)
 }
@@ -187,6 +233,7 @@ proof fn last_part_completes_it(turn: Turn, start: Gist, kept: [Text], order: Or
     meaning.is_usable(kept)
   require turn.is_real(), turn.mind.could_be_answer(turn.said)
   require means(kept + turn.said, order, turn.mind.room)
+  require not is_figure_of_speech(turn.words_so_far(), order)
 
   claim turn.choice == :obey(order)
 }

@@ -41,6 +41,18 @@ pub table pointer(word: Str) -> Pointer? {
   else                                    => none
 }
 
+// "Room" can say where a thing is after one of these, as in "in this room" or "the living room
+// one".
+pub fn starts_a_place(word: Str) -> Bool {
+  word is "in" | "inside" or Room.from_name(word) is not none
+}
+
+// These can come in between. "Room" is one, since it may be said twice.
+pub fn continues_a_place(word: Str) -> Bool {
+  word is "the" | "this" | "that" | "a" | "my" | "your" | "back" | "upstairs" | "downstairs"
+    | "room"
+}
+
 // Keyboards and autocorrection give all of these for an apostrophe.
 const apostrophes: [Str] = ["'", "’", "‘", "`", "´", "ʼ", "′"]
 

@@ -55,15 +55,51 @@ pub spec fn is_in_his_sense(said: [Text], order: Order) -> Bool {
   }
 }
 
+// Whether the small words could give this order about a thing another sense, as they do in "try the
+// coat on", "search the bottom of the drawer" and "the coat, tidy the room".
+pub spec fn is_figure_of_speech(said: [Text], order: Order) -> Bool {
+  order.thing() is some(thing)
+    and ((said.has("try") and said.has("on"))
+      or said.has("of")
+      or (any at, word in said { word == "room" and not ends_a_place(said, at) })
+      or is_done_to_the_room(said, order.verb(), thing))
+}
+
+// Whether the word at this position ends a phrase such as "in this room" or "living room".
+pub spec fn ends_a_place(said: [Text], at: Int) -> Bool {
+  any start, word in said {
+    start < at and language.starts_a_place(word) and every between, other in said {
+      if start < between < at { language.continues_a_place(other) }
+    }
+  }
+}
+
+// Whether "room" comes after the verb and the thing doesn't, as in "the shelf, tidy the living
+// room".
+pub spec fn is_done_to_the_room(said: [Text], verb: Verb, thing: Thing) -> Bool {
+  (any at, word in said { word == "room" and follows(said, at, verb) }) and every at, word in said {
+    if thing.is_called(word) or language.pointer(word) == :thing { not follows(said, at, verb) }
+  }
+}
+
+pub spec fn follows(said: [Text], at: Int, verb: Verb) -> Bool {
+  any earlier, word in said {
+    earlier < at and (verb.has_word(word) or verb.has_hint(word))
+  }
+}
+
 pub spec fn says(said: [Text], verb: Verb) -> Bool {
   any word in said { verb.has_word(word) or kind_of(word) == :hint(verb) }
 }
 
 // Whether the words are an instruction in their own right, when he has asked which of `asked` you
-// want.
+// want. A figure of speech isn't, if it fits, since "room, search the best coat" may follow "in
+// this".
 pub spec fn is_new_instruction(said: [Text], asked: [Order], room: Room) -> Bool {
   any order: Order {
-    means(said, order, room) and not is_answer_too(said, order, asked, room)
+    means(said, order, room)
+      and not is_answer_too(said, order, asked, room)
+      and not (is_figure_of_speech(said, order) and asked.has(order))
   }
 }
 
@@ -125,10 +161,18 @@ pub spec fn is_gist_of_line(gist: Gist, said: [Text]) -> Bool {
   sums_up(gist, said) and gist.words == said and gist.points_at == last_pointer(said)
 }
 
-// Whether the gist has all that matters in the words, and nothing that isn't in them.
+spec fn has_same_words(gist: Gist, said: [Text]) -> Bool {
+  (every word in gist.words { said.has(word) }) and (every word in said { gist.words.has(word) })
+}
+
+spec fn is_name(word: Str) -> Bool {
+  any thing: Thing { thing.is_called(word) }
+}
+
+// Whether the gist has all that decides which order the words give, and nothing that isn't in them.
+// The small words have no say in that once a thing is named.
 pub spec fn sums_up(gist: Gist, said: [Text]) -> Bool {
-  (every word in gist.words { said.has(word) })
-    and (every word in said { gist.words.has(word) })
+  (has_same_words(gist, said) or any word in said { is_name(word) })
     and (every word in gist.keywords { said.has(word) and kind_of(word) == :keyword })
     and (every word in said {
       if kind_of(word) == :keyword { gist.keywords.has(word) }

@@ -10,12 +10,19 @@ pub proof fn gist_states_what_words_give(gist: Gist, said: [Text], order: Order)
 
   prove gist.keywords.is_empty() == not any word in said { kind_of(word) == :keyword }
 
-  gist_keeps_the_sense(gist, said, order)
+  if has_same_words(gist, said) {
+    gist_keeps_the_sense(gist, said, order)
+  } else {
+    prove every word in said, thing: Thing {
+      if thing.is_called(word) and agrees_with(said, order) { order.thing() is not none }
+    } by {
+      names_are_only_names(word, thing, order)
+    }
+  }
 }
 
 proof fn gist_keeps_the_sense(gist: Gist, said: [Text], order: Order) {
-  require every word in gist.words { said.has(word) }
-  require every word in said { gist.words.has(word) }
+  require has_same_words(gist, said)
 
   claim is_in_his_sense(said, order)
     == (order.thing() is not none or not gist.has_other_sense(order.verb()))
@@ -42,7 +49,9 @@ pub proof fn answers_are_told_from_instructions(
 ) {
   require is_gist_of_line(gist, said), gist.plain_order(room) == order
 
-  claim gist.answers(start, room) == is_answer_too(said, order, start.options(), room)
+  claim gist.answers(start, room)
+    == (is_answer_too(said, order, start.options(), room)
+      or (is_figure_of_speech(said, order) and start.options().has(order)))
 
   prove every other: Order { gist.allows(other) == agrees_with(said, other) }
 
