@@ -20,12 +20,6 @@
   a thing that he had just asked about.
 - **Does "say that again" replace an unfinished instruction?** Any other whole instruction does. But
   this one has him ask his question again, so the question stays open.
-- **How much English does "never misinterpreted" cover?** He asks about a word that isn't in his
-  dictionary, and about the common phrases that use one in another sense, such as "hang it up". But he
-  pays almost no heed to word order, and none to the small words around a thing's name. So "try the
-  best coat on" searches it, "search the bottom of the drawer" searches the bottom drawer, and once he
-  has asked about the best coat, "tidy the room" tidies the coat. The alternative is to obey only a
-  fixed list of sentences, which would have him ask far more often.
 - **Can you lose?** The spec doesn't say. Without a cost, repeating every word would beat any line,
   so his phone has a battery, and the call ends when it's flat.
 
@@ -66,6 +60,13 @@
 - An order that names no thing needs its whole phrase. "Put the kettle down", "find the note", "I can
   hear you", "you're in the kitchen" and "look at it" aren't orders to make tea, read, repeat, walk or
   describe the room, and he asks. If the line crackled, half a phrase is enough for a guess.
+- He asks, and drops the instruction, if one about a thing has both "try" and "on", or "of", or a
+  "room" that doesn't say where the thing is. That counts the words of all its parts, and happens once
+  it has a verb and one thing. If the line that completes it crackled, he takes it at its word.
+- "Room" says where the thing is after "in" or a room's name, as in "in this room" or "the living room
+  one". It doesn't if it comes after the verb and the thing doesn't, as when "the top drawer" is
+  followed by "tidy the living room" or "what's in the room?".
+- He has no fixed list of sentences, and no more figures of speech are to be added to those above.
 - While he's asking about a thing, "describe it" and "what is in it?" mean that thing, and get the
   reply that they would with its name.
 - If a line crackles while he has a question open, and what's left fits the question, he guesses one

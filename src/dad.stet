@@ -136,7 +136,10 @@ pub fn Mind.choose(self, heard: Heard) -> Choice {
     }
   }
 
-  if instruction.plain_order(@room) is some(order) { return :obey(order) }
+  if instruction.plain_order(@room) is some(order) {
+    if not heard.crackled and instruction.is_figure_of_speech(order) { return :ask(:muddle) }
+    return :obey(order)
+  }
 
   // Words that give an order by themselves, such as "kitchen", may be what's left of a new one.
   basis = if gist.plain_order(@room) is none { instruction } else { gist }

@@ -231,6 +231,43 @@ pub fn Gist.has_other_sense(self, verb: Verb) -> Bool {
   )
 }
 
+// True of "try the coat on", whose small words could give this order about a thing another sense.
+pub fn Gist.is_figure_of_speech(self, order: Order) -> Bool {
+  claim result == meaning.is_figure_of_speech(@words, order)
+
+  thing = order.thing() else return false
+  (@words.has("try") and @words.has("on"))
+    or @words.has("of")
+    or has_stray_room(@words)
+    or has_room_for_object(@words, order.verb(), thing)
+}
+
+// True of "tidy the room", but not of "in this room" or "the living room".
+fn has_stray_room(words: [Text]) -> Bool {
+  claim result == any at, word in words { word == "room" and not meaning.ends_a_place(words, at) }
+
+  var is_in_place = false
+  for at, word in words {
+    invariant is_in_place == meaning.ends_a_place(words, at)
+    invariant every done in 0..at { words[done] != "room" or meaning.ends_a_place(words, done) }
+
+    if word == "room" and not is_in_place { return true }
+    is_in_place = starts_a_place(word) or (is_in_place and continues_a_place(word))
+  }
+
+  false
+}
+
+// True of "the top shelf, tidy the living room", but not if the thing comes up after the verb too.
+fn has_room_for_object(words: [Text], verb: Verb, thing: Thing) -> Bool {
+  claim result == meaning.is_done_to_the_room(words, verb, thing)
+
+  at = words.find_where(word => verb.has_word(word) or verb.has_hint(word)) else return false
+  prove every later in 0..words.size { meaning.follows(words, later, verb) == (at < later) }
+  object = words[at + 1..]
+  object.has("room") and not object.any(word => thing.is_called(word) or pointer(word) == :thing)
+}
+
 // The orders that the words could be stating. "Search the tin" means one in this room, if any is.
 fn Gist.readings(self, room: Room) -> List<Order> {
   stated = orders.all.filter(order => @states(order))
@@ -271,11 +308,12 @@ pub fn Gist.options(self) -> List<Order> {
 }
 
 // The part of these words that his question takes as settled. Once they pick out one thing, he asks
-// what to do with it, so any verb will do, even after "go and remember the big trunk".
+// what to do with it, so any verb will do, even after "go and remember the big trunk". The small
+// words are kept, since they can still make a figure of speech.
 pub fn Gist.as_asked(self) -> Gist {
   things = @options().map(order => order.thing())
   if things is [some(thing), ..] and things.all(other => other == thing) {
-    return Gist { keywords: [thing.adjective, thing.noun], words: [thing.adjective, thing.noun] }
+    return Gist { keywords: [thing.adjective, thing.noun], words: @words }
   }
 
   self
@@ -303,7 +341,9 @@ pub fn Gist.answers(self, start: Gist, room: Room) -> Bool {
     // "The kettle" after "fix what?", but not "put the kettle on"
     :read => asked_about_things and @is_bare_object() and has_each(asked, Thing.all)
     :tea => asked_about_things and @is_bare_object() and has_each(asked, Room.kitchen.things())
-    else => false
+    :wait => false
+    // "Room, search the best coat" after "in this"
+    some(order) => asked.has(order) and @is_figure_of_speech(order)
   }
 }
 
