@@ -256,3 +256,11 @@ test "the same small words do no harm in a plain instruction" with scenarios {
 
   with_game(() => { expect output_of(text, 0).contains(reply) })
 }
+
+test "asked if he can hear you, he says that he's still there" (seed: u16) with scenarios {
+  text = each("Dad, can you hear me?", "do you hear me")
+  with_game(() => {
+    reply = "I'm still here, love, in the hall. It's nice to talk. You should ring more."
+    expect output_of(text, seed).contains(hall_reply(reply, 117 - text.words().count()))
+  })
+}
