@@ -542,3 +542,24 @@ test "on a crackly line he takes a figure of speech at its word" {
   text = each("try ~ best coat on", "search the best coat ~ this room")
   expect choice_after([text]) == :obey(:search(:best_coat))
 }
+
+test "asking if he can hear you does just what hello does, whatever comes before or with it" (
+  conversation: Conversation,
+  scrap: Scrap,
+  is_first: Bool,
+) {
+  question = each("Can you hear me?", "do you hear me", "can can you you hear hear me me")
+  mind = mind_after(conversation)
+  rest = fragment(scrap.phrase.text(), scrap.mask).join(" ")
+    + if scrap.crackled { " ~" } else { "" }
+  text = if is_first { "_ {rest}" } else { "{rest} _" }
+  expect (text, mind.choose(hear(text.replace("_", question))))
+    == (text, mind.choose(hear(text.replace("_", "hello"))))
+}
+
+test "other lines about hearing aren't a hello" {
+  expect choice_after(["I can hear you"]) == :ask(:muddle)
+  for text in ["I can't hear you", "can't you hear me?", "didn't you hear me?"] {
+    expect choice_after([text]) == :obey(:repeat)
+  }
+}

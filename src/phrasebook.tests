@@ -25,7 +25,10 @@ pub fn phrasings(order: Order) -> List<Text> {
     :read => ("read the note|read it again|what does the clue say?|what's on the note?", [""])
     :wait => ("wait|stop|stay there|hold on|hold it|hang on|no", [""])
     :tea => ("make some tea|put the kettle on|go and have a cuppa|have a cup of tea", [""])
-    :chat => ("hello|hi|thanks|thank you|how are you?|where are you?", [""])
+    :chat => (
+      "hello|hi|thanks|thank you|how are you?|where are you?|can you hear me?|do you hear me",
+      [""],
+    )
   }
 
   patterns.split('|').list().flat_map(pattern => names.map(name => pattern.replace("_", name)))
