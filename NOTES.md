@@ -53,6 +53,8 @@
   "don't", a word that he has to ask about, or words that contradict each other.
 - "Look" with "in", "inside", "into" or "through" after it is "search", unless it's about the room, as
   in "look in here". "Look around" and "what do you see" describe the room, whatever he has asked.
+- "Can you hear me" and "do you hear me" are "hello", alone or with other words. So is any "hear me",
+  unless it's after "can't" or "didn't". Those have him repeat himself, as "I can't hear you" does.
 - Adding "love" never turns an instruction into another, though he may have to ask. "Say what's in
   it" means "what's in it?".
 - A bare "look" or "have a look" is an answer if he's asking about a thing that you could want

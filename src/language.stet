@@ -118,8 +118,8 @@ pub fn gist_of(words: [Word]) -> Gist {
 
 // The line in Dad's own words, each of which means the same wherever it comes.
 pub fn usual_words(words: [Word]) -> List<Text> {
-  // Unless it's all a puzzled noise, each word keeps its place, and only two depend on what
-  // follows.
+  // Unless it's all a puzzled noise, each word keeps its place, and only four depend on the
+  // words around them.
   spec typed = words.map(word => bare(word)).filter(word => not word.is_empty())
   claim if is_puzzled_noise(typed) {
     result == ["repeat"]
@@ -130,6 +130,7 @@ pub fn usual_words(words: [Word]) -> List<Text> {
           and result[at] == "search"
           and any next in typed[at + 1..] { pointer(next) == :inside })
         or (word == "say" and result[at] == "whats" and typed[at + 1..].has("whats"))
+        or (word is "you" | "hear" and result[at] == "hello" and typed[at + 1..].has("me"))
     }
   }
 
@@ -140,7 +141,7 @@ pub fn usual_words(words: [Word]) -> List<Text> {
   bare_words = words.map(word => bare(word)).filter(word => not word.is_empty())
   if is_puzzled_noise(bare_words) { return ["repeat"] }
 
-  List.filled_by(bare_words.size, at => word_in_context(bare_words[at], bare_words[at + 1..]))
+  List.filled_by(bare_words.size, at => word_in_context(bare_words, at))
 }
 
 // These mean "repeat" only when they're all that's said.
@@ -149,12 +150,26 @@ fn is_puzzled_noise(words: [Text]) -> Bool {
     | ["come", "again"]
 }
 
-fn word_in_context(word: Str, rest: [Text]) -> Text {
+fn word_in_context(words: [Text], at: Size) -> Text {
+  (word, rest) = (words[at], words[at + 1..])
   match word {
     "look" if points_inside(rest) => "search"
     "say" if rest.first_where(next => next != word) == "whats" => "whats"  // "Say what's in it"
+    "you" | "hear" if checks_the_line(words, at) => "hello"
     else => usual_word(word)
   }
+}
+
+// Whether "hear me" or "you hear me" starts here, with any word repeated, and not after a "can't".
+fn checks_the_line(words: [Text], at: Size) -> Bool {
+  from_hear = after_any(words[at..], "you")
+  from_hear.first() == "hear"
+    and after_any(from_hear, "hear").first() == "me"
+    and words[..at].last_where(word => word is not "you" | "hear") is not "cant" | "didnt"
+}
+
+fn after_any(words: [Text], skipped: Str) -> [Text] {
+  words[words.find_where(word => word != skipped) else words.size..]
 }
 
 // True of "in it", but not of "in here" or "around inside", which could be the room.
