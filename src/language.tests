@@ -139,6 +139,54 @@ test "nor is a figure of speech taken at its word" {
   expect meaning(text, :hall) is none
 }
 
+// There's a line here for each word that needs company, and nothing else stops it being an order.
+test "each word that can change an order's sense does so by itself" {
+  text = each(
+    "you in the loft",
+    "you're in the loft",
+    "what loft",
+    "I see",
+    "look at it",
+    "look at one",
+    "look at this",
+    "look at that",
+    "describe in there",
+    "describe the inside",
+    "describe into there",
+    "describe through there",
+    "I can hear",
+    "I can't",
+    "I didn't",
+    "you're breaking",
+    "take a note",
+    "find the note",
+    "hang it",
+    "hold that",
+    "hang it up on there",
+    "hold it down",
+    "hold it back",
+    "hold it in",
+    "hang on upstairs",
+    "hang on downstairs",
+    "no need",
+    "hang on to the key",
+    "hold on to your passport",
+    "put the kettle down",
+    "take the kettle",
+    "find the kettle",
+    "move the kettle",
+    "return the kettle",
+    "is it there?",
+    "are there some?",
+    "how so?",
+    "where?",
+    "what do you have, love?",
+    "put it in the loft",
+  )
+
+  expect meaning(text, :hall) is none
+}
+
 test "an apostrophe is the same however it's typed" {
   mark = each("’", "‘", "`", "´", "ʼ", "′", "")
   for word in ["don't", "can't", "didn't", "what's", "you're", "let's"] {

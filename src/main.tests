@@ -264,3 +264,11 @@ test "asked if he can hear you, he says that he's still there" (seed: u16) with 
     expect output_of(text, seed).contains(hall_reply(reply, 117 - text.words().count()))
   })
 }
+
+test "a look at something, a key to keep and a question aren't taken for other orders" (seed: u16)
+    with scenarios {
+  text = each("look at that", "hang on to the key", "what do you have, love?")
+  with_game(() => {
+    expect output_of(text, seed).contains("You: {text} > He had to ask.")
+  })
+}
