@@ -1,34 +1,15 @@
 # Notes
 
 ## Open questions about the spec
-- **Can Dad tell that words are missing?** The spec has him fill them in, so here he can. He hears
-  that the line crackled, but not where, for how many words, or what they were. That counts as
-  something he knows. It also lets him ask, and never guess, when a line arrives whole.
-- **What if a line arrives whole but isn't one clear instruction?** He asks, and does nothing.
-- **Is a room's name an answer, or a new instruction to go there?** While he's asking about a thing
-  that could be in that room, it's an answer if it narrows the choice ("search", then "kitchen"), says
-  where the thing is ("the one in the kitchen") or is the room that he's in. "The one in the kitchen"
-  is an answer even if there's none there, and then he says that you've lost him. Otherwise he walks
-  there, as he always does for "go kitchen" or "to the kitchen".
-- **Is "the kettle" an answer to "fix what?", or an order to make tea?** It's an answer, as "tea", "a
-  note" and "the clue" are unless they come with a verb, and you lose him as you would with "fix the
-  kettle". "Put the kettle on" and "read the note" are always instructions.
-- **What if a cut changes a word's meaning?** "Look in" means "search it", so after it "here" has him
-  ask again, though "look in here" describes the room. Two rules pull against each other there, and
-  this is the one known exception to the rule about parts. It costs one more question, and never a
-  wrong action. The alternative is for "look in here" to ask what to search, but then it would search
-  a thing that he had just asked about.
-- **Does "say that again" replace an unfinished instruction?** Any other whole instruction does. But
-  this one has him ask his question again, so the question stays open.
-- **Can you lose?** The spec doesn't say. Without a cost, repeating every word would beat any line,
-  so his phone has a battery, and the call ends when it's flat.
+None.
 
 ## Rules that must always hold
 1. Dad's choice depends only on the words that reached him and what he knows.
 2. An instruction that he hears whole is never misinterpreted.
    An answer to his own question that reaches him whole is never taken for a different instruction.
    An instruction given in parts, in answer to his questions and with no word lost, gets the same
-   action as it would in one line.
+   action as it would in one line. The one exception is "look in" and then "here". "Look in" means
+   "search it", so he asks again, though "look in here" describes the room.
 3. When he fills in missing words, he never goes against the words that he did hear.
    He never acts on a line in which he heard a word that he doesn't know.
 4. The transcript shows exactly which words were lost, in each direction.
@@ -39,6 +20,9 @@
 - The phone's base is in the hall, where no word is lost. Elsewhere the chance is 1% for each metre
   and 8% for each wall, for each word separately. Your words use the room where he's listening, and
   his reply uses the room where he ends up.
+- He can tell that a line crackled, but not where, for how many words, or what they were. That counts
+  as something he knows. If a line arrives whole but isn't one clear instruction, he asks and does
+  nothing.
 - A word is whatever lies between spaces. Square brackets that you type become round ones.
 - He takes one instruction to a line. If he hears two, he asks for one thing at a time, though a weak
   verb gives way, so "search the best coat and come back" is a search. If it's about a thing in another
@@ -50,7 +34,15 @@
 - If the words that he hears contradict each other, he asks, even if the line crackled.
 - While he asks for the missing parts of an instruction, he keeps each answer that fits the earlier
   ones. One that doesn't fit starts a new instruction. He also drops the unfinished one after a
-  "don't", a word that he has to ask about, or words that contradict each other.
+  "don't", a word that he has to ask about, or words that contradict each other. Any whole
+  instruction replaces it, apart from "say that again", which has him repeat the question.
+- While he's asking about a thing that could be in a room, that room's name is an answer if it narrows
+  the choice ("search", then "kitchen"), says where the thing is ("the one in the kitchen") or is the
+  room that he's in. "The one in the kitchen" is an answer even if there's none there, and then he says
+  that you've lost him. Otherwise he walks there, as he always does for "go kitchen" or "to the kitchen".
+- After "fix what?", "the kettle", "tea", "a note" and "the clue" are answers unless they come with a
+  verb, and you lose him as you would with "fix the kettle". "Put the kettle on" and "read the note" are
+  always instructions.
 - "Look" with "in", "inside", "into" or "through" after it is "search", unless it's about the room, as
   in "look in here". "Look around" and "what do you see" describe the room, whatever he has asked.
 - "Can you hear me" and "do you hear me" are "hello", alone or with other words. So is any "hear me",
@@ -79,8 +71,9 @@
   thing, or "search" if he has already fiddled with it. He makes tea unasked at most once.
 - The trail is two notes, a key and a locked strongbox. The key and the strongbox are in the loft and
   the cellar, one in each, and he can find them in either order. You win as soon as he has both.
-- Tidying or fixing costs 8 seconds in place of 3, if the thing is in his room. Tea costs 15, and takes
-  him to the kitchen.
+- You lose if his battery goes flat first, which ends the call.
+- Tidying or fixing costs 8 seconds in place of 3. A chore that he doesn't do, because the thing is in
+  another room, costs 3. Tea costs 15, and takes him to the kitchen.
 - A line with more words than there are seconds left isn't sent, and costs nothing. The battery
   always lasts to the end of his reply, so he can find the passport with his last second.
 - `map`, `help` and `hang up` work with any capitals or punctuation around them, but with no other word.
