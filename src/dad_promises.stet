@@ -87,7 +87,6 @@ proof fn no_word_is_forgotten(turns: [Turn], at: Int) {
   if at > 0 {
     no_word_is_forgotten(turns, at - 1)
     question_keeps_every_word(turns[at - 1])
-    prove turns[..at + 1] == turns[..at] + [turns[at]]
   }
 }
 

@@ -264,7 +264,6 @@ fn has_stray_room(words: [Text]) -> Bool {
   var is_in_place = false
   for at, word in words {
     invariant is_in_place == meaning.ends_a_place(words, at)
-    invariant every done in 0..at { words[done] != "room" or meaning.ends_a_place(words, done) }
 
     if word == "room" and not is_in_place { return true }
     is_in_place = starts_a_place(word) or (is_in_place and continues_a_place(word))
@@ -278,7 +277,6 @@ fn has_room_for_object(words: [Text], verb: Verb, thing: Thing) -> Bool {
   claim result == meaning.is_done_to_the_room(words, verb, thing)
 
   at = words.find_where(word => verb.has_word(word) or verb.has_hint(word)) else return false
-  prove every later in 0..words.size { meaning.follows(words, later, verb) == (at < later) }
   object = words[at + 1..]
   object.has("room") and not object.any(word => thing.is_called(word) or pointer(word) == :thing)
 }
