@@ -10,22 +10,22 @@ pub proof fn gist_states_what_words_give(gist: Gist, said: [Text], order: Order)
 
   prove gist.keywords.is_empty() == not any word in said { kind_of(word) == :keyword }
 
-  if has_same_words(gist, said) {
-    gist_keeps_the_sense(gist, said, order)
-  } else {
-    prove every word in said, thing: Thing {
-      if thing.is_called(word) and agrees_with(said, order) { order.thing() is not none }
-    } by {
-      names_are_only_names(word, thing, order)
-    }
-  }
+  gist_keeps_the_sense(gist, said, order)
 }
 
 proof fn gist_keeps_the_sense(gist: Gist, said: [Text], order: Order) {
-  require has_same_words(gist, said)
+  require has_same_words(gist, said) or any word in said { is_name(word) }
 
-  claim is_in_his_sense(said, order)
-    == (order.thing() is not none or not gist.has_other_sense(order.verb()))
+  claim if agrees_with(said, order) {
+    is_in_his_sense(said, order)
+      == (order.thing() is not none or not gist.has_other_sense(order.verb()))
+  }
+
+  prove every word in said, thing: Thing {
+    if thing.is_called(word) and agrees_with(said, order) { order.thing() is not none }
+  } by {
+    names_are_only_names(word, thing, order)
+  }
 }
 
 pub proof fn plain_order_is_the_meaning(gist: Gist, said: [Text], room: Room) {
