@@ -1,20 +1,27 @@
 # Notes
 
 ## Open questions about the spec
-None.
+- Should "try the winter coat and the best coat on" stop him before the first coat? Rule 7 has him
+  search it, since that step is "try the winter coat", and he asks only at the second. Rule 2 could be
+  read as wanting the question first.
 
 ## Rules that must always hold
-1. Dad's choice depends only on the words that reached him and what he knows.
+1. Dad's choice depends only on the words that reached him and what he knows, which includes what he
+   has found.
 2. An instruction that he hears whole is never misinterpreted.
    An answer to his own question that reaches him whole is never taken for a different instruction.
    An instruction given in parts, in answer to his questions and with no word lost, gets the same
    action as it would in one line. The one exception is "look in" and then "here". "Look in" means
    "search it", so he asks again, though "look in here" describes the room.
+   In an errand, each step is an instruction.
 3. When he fills in missing words, he never goes against the words that he did hear.
    He never acts on a line in which he heard a word that he doesn't know.
 4. The transcript shows exactly which words were lost, in each direction.
 5. The deeper he goes into the house, the worse the line gets.
 6. The passport can always be found by following the notes, and every call comes to an end.
+7. An errand heard whole does just what its steps would do if each were heard whole in turn, with its
+   verb, up to where he stops.
+8. He never goes on past a find, a question or a thing that he can't reach.
 
 ## Other rules
 - The phone's base is in the hall, where no word is lost. Elsewhere the chance is 1% for each metre
@@ -24,9 +31,34 @@ None.
   as something he knows. If a line arrives whole but isn't one clear instruction, he asks and does
   nothing.
 - A word is whatever lies between spaces. Square brackets that you type become round ones.
-- He takes one instruction to a line. If he hears two, he asks for one thing at a time, though a weak
-  verb gives way, so "search the best coat and come back" is a search. If it's about a thing in another
-  room, he says so and stays put.
+- He cuts the words that reached him at each "and" or "then". A piece is a step if it has a word of a
+  room's or thing's name, or is an order to read the note or look around (a bare "look" or "have a look"
+  isn't), or comes first and completes the instruction that he has just asked about. An "and" or "then"
+  that starts the line doesn't stop a piece coming first. Any other piece joins the step before it, or
+  else the first step.
+- A "don't" or an unknown word, heard anywhere in the line, stops all of it. Otherwise four steps or more
+  are too much at once. Then he does nothing, drops any unfinished instruction, and keeps none of the
+  line in mind. The transcript says that he had to ask.
+- He takes each step as he would that line alone, from wherever he has got to. If any word of the line
+  was lost, every step counts as crackly.
+- A step that has a thing and no verb at all takes the verb of the step before, if that was about a
+  thing. A weak verb such as "go" counts as a verb, and "love", "thanks" and "hello" don't. A "try" is
+  passed on as "try".
+- He takes one instruction to a step. If he hears two, he asks for one thing at a time, though a weak
+  verb gives way, so "search the best coat and come back" is a search.
+- To search, tidy or fix a thing in another room, he walks there first if he heard the room's name in
+  that instruction or its earlier parts, even if he's guessing. A name in another step doesn't count,
+  nor does one in an unfinished instruction that a whole one replaced. Without it, he says "Get me there
+  first" and stays put. The walk isn't one of the three steps, and is never a guess.
+- He stops after a step in which he finds a note, the key, the strongbox or the passport (even for the
+  second time), has to ask, or can't reach the thing. He needn't reach a thing to remember it. He forgets
+  the steps that are left, and their words don't stick in his mind. If there were any, he ends with
+  "I'll leave the rest.", unless he has the passport. An answer finishes only the step that he asked
+  about.
+- He replies once, with the report of each walk and step in order, after one bluff if he guessed any.
+  "Say that again" repeats all of it but the bluff.
+- An errand is one entry in the transcript, with a row for each walk and step that he took, and then
+  "He left the rest." if he did, even for the passport. Each guessed step counts as one guess.
 - After "don't", "not" or "never", he does nothing on that turn. If that word is lost, he does the
   rest.
 - If a word that he doesn't know reaches him, he asks about it and does nothing, whether or not the
@@ -67,15 +99,16 @@ None.
   of the things that he asked about. He does so even if nothing is left. If what's left is an order by
   itself, as "kitchen" is, or doesn't fit, he guesses from that line alone.
 - To fill a gap, he prefers one of the last three things mentioned, then a habit, then something
-  nearby that he hasn't tried. A missing verb is the one from the turn before, or his habit with that
-  thing, or "search" if he has already fiddled with it. He makes tea unasked at most once.
+  nearby that he hasn't tried. A missing verb is the one from the step or turn before, or his habit with
+  that thing, or "search" if he has already fiddled with it. He makes tea unasked at most once.
 - The trail is two notes, a key and a locked strongbox. The key and the strongbox are in the loft and
   the cellar, one in each, and he can find them in either order. You win as soon as he has both.
 - You lose if his battery goes flat first, which ends the call.
 - Tidying or fixing costs 8 seconds in place of 3. A chore that he doesn't do, because the thing is in
-  another room, costs 3. Tea costs 15, and takes him to the kitchen.
+  another room, costs 3. Tea costs 15, and takes him to the kitchen. In an errand, each step that he
+  takes costs what it would alone, a walk costs 3, and the steps that he leaves cost nothing.
 - A line with more words than there are seconds left isn't sent, and costs nothing. The battery
-  always lasts to the end of his reply, so he can find the passport with his last second.
+  always lasts to the end of his errand and his reply, so he can find the passport with his last second.
 - `map`, `help` and `hang up` work with any capitals or punctuation around them, but with no other word.
 - `quit`, `exit`, `bye` and the end of the input hang up too. However the call ends, the transcript is
   printed and the exit code is 0. If the input can't be read, there's an error and the code is 1.
