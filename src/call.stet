@@ -1,8 +1,9 @@
 // One phone call, from hello to the end, with a record of every word.
 import random
 import ./dad { Choice, Guess, Mind }
+import ./errand { Step }
 import ./house { Room }
-import ./hunt { Hunt, Trail }
+import ./hunt { Find, Hunt, Trail }
 import ./line { Speech, Word }
 import ./orders { Order }
 import ./patter
@@ -18,10 +19,13 @@ pub table seconds_for(order: Order?) -> Seconds {
   else                => 3
 }
 
+// A step that Dad took, and what came of it.
+pub data Deed { step: Step, find: Find, report: Text, seconds: Seconds }
+
 pub data Exchange {
   room: Room,  // where Dad was as he listened
   instruction: Speech,
-  choice: Choice,
+  deed: Deed,
   reply: Speech,
 }
 
@@ -49,7 +53,7 @@ spec fn mind_after(exchanges: [Exchange]) -> Mind? {
 spec fn has_his_own_choices(exchanges: [Exchange]) -> Bool {
   every at, exchange in exchanges {
     mind_after(exchanges[..at]) is some(mind)
-      and exchange.choice == mind.choose(exchange.instruction.heard())
+      and exchange.deed.step.choice == mind.choose(exchange.instruction.heard())
   }
 }
 
@@ -77,14 +81,15 @@ pub fn Call.say(edit self, words: [Word]) -> Exchange {
   require @ending() is none, @has_time_for(words)
 
   // His choice comes from what he knew and what got through.
-  claim result.choice == (old @mind).choose(result.instruction.heard())
+  claim result.deed.step == Step(old @mind, result.instruction.heard())
+  claim result.room == old @mind.room and @mind == result.deed.step.after
 
   // Every word of yours and of his goes on the record, and the record is never changed. All that he
   // says is his report, after a bluff if he guessed.
   claim result.instruction.is_record_of(words)
   claim result.reply.is_record_of(
     line.words_of(
-      if result.choice is :guess(_) {
+      if result.deed.step.choice is :guess(_) {
         "{patter.bluff(old @exchanges.size)} {@last_report}"
       } else {
         @last_report
@@ -93,69 +98,81 @@ pub fn Call.say(edit self, words: [Word]) -> Exchange {
   )
   claim @exchanges == old @exchanges + [result] and @greeting == old @greeting
 
-  // He does what he chose, and nothing else. He walks only where he chose to go, and searches only
-  // what he chose to, if it's in his room.
-  claim result.room == old @mind.room
-  claim @mind.room == match result.choice.order() {
-    :go(room) => room
-    :tea => Room.kitchen
-    else => result.room
-  }
-
-  claim @hunt == match result.choice.order() {
-    :search(thing) if thing.room == result.room => (old @hunt).after(thing)
-    else => old @hunt
-  }
-
-  // His report is about what he did, or is the question that he chose to ask.
-  claim @last_report == match result.choice {
-    :refrain => patter.refraining
-    :ask(question) => patter.asking(question)
-    :obey(order) | :guess(Guess { order, .. }) => match order {
-      :search(thing) if thing.room == result.room =>
-        patter.searching(thing, (old @hunt).find_in(thing))
-      :tidy(thing) if thing.room == result.room => patter.tidying(thing)
-      :fix(thing) if thing.room == result.room => patter.fixing(thing)
-      :search(thing) | :tidy(thing) | :fix(thing) => patter.out_of_reach(thing, result.room)
-      :remember(thing) => patter.remembering(thing)
-      :go(room) if room == result.room => patter.already_there(room)
-      :go(room) => patter.arriving(room)
-      :look => patter.looking(result.room)
-      :repeat => old @last_report
-      :read => patter.reading(old @hunt)
-      :wait => patter.waiting
-      :tea => patter.making_tea
-      :chat => patter.chatting(result.room)
-    }
-  }
+  // He does what he chose, and nothing else, and says so.
+  claim result.deed.is_true_to_its_step(old @hunt, old @last_report)
+  claim @hunt == hunt_after(old @hunt, result.deed.step)
+  claim @last_report == result.deed.report
 
   // You pay for your words, and for no more than he really did. So the call can't go on for ever.
-  claim @battery == max(
-    old @battery - words.size - match result.choice.order() {
-      :tea => 15
-      :tidy(thing) | :fix(thing) if thing.room == result.room => 8
-      else => 3
-    },
-    0,
-  )
+  claim @battery == max(old @battery - words.size - result.deed.seconds, 0)
   claim @battery < old @battery
 
   room = @mind.room
   instruction = line.transmit(words, room.loss(), edit @rng)
-  choice = @mind.listen(instruction.heard())
-
-  @last_report = respond(choice, room, edit @hunt, @last_report)
+  deed = take_step(Step(@mind, instruction.heard()), edit @hunt, @last_report)
+  @mind = deed.step.after
+  @last_report = deed.report
 
   // He replies from wherever he has got to.
-  reply_text = reply_to(choice, @last_report, @exchanges.size)
+  reply_text = reply_to(deed.step.choice, @last_report, @exchanges.size)
   reply = line.transmit(line.words_of(reply_text), @mind.room.loss(), edit @rng)
 
   // The battery always lasts until he has finished his reply.
-  done = if choice.order() is some(order) and order.is_at_hand(room) { order } else { none }
-  @battery = max(@battery - words.size - seconds_for(done), 0)
-  exchange = Exchange { room, instruction, choice, reply }
+  @battery = max(@battery - words.size - deed.seconds, 0)
+  exchange = Exchange { room, instruction, deed, reply }
   @exchanges.push(exchange)
   exchange
+}
+
+// He searches only what he chose to, if he's in its room.
+spec fn hunt_after(hunt: Hunt, step: Step) -> Hunt {
+  match step.choice.order() {
+    :search(thing) if thing.room == step.after.room => hunt.after(thing)
+    else => hunt
+  }
+}
+
+// Whether he found, reported and was charged for just what he chose to do, and any walk there.
+spec fn Deed.is_true_to_its_step(self, hunt: Hunt, last_report: Text) -> Bool {
+  (order, start, here) = (@step.choice.order(), @step.before.room, @step.after.room)
+  has_walked = here != start and order is :search(_) | :tidy(_) | :fix(_)
+  find: Find = match order {
+    :search(thing) if thing.room == here => hunt.find_in(thing)
+    else => :nothing
+  }
+
+  seconds = match order {
+    :tea => 15
+    :tidy(thing) | :fix(thing) if thing.room == here => 8
+    else => 3
+  }
+
+  report = match @step.choice {
+    :refrain => patter.refraining
+    :ask(question) => patter.asking(question)
+    :obey(chosen) | :guess(Guess { order: chosen, .. }) => match chosen {
+      :search(thing) if thing.room == here => patter.searching(thing, find)
+      :tidy(thing) if thing.room == here => patter.tidying(thing)
+      :fix(thing) if thing.room == here => patter.fixing(thing)
+      :search(thing) | :tidy(thing) | :fix(thing) => patter.out_of_reach(thing, here)
+      :remember(thing) => patter.remembering(thing)
+      :go(room) if room == start => patter.already_there(room)
+      :go(room) => patter.arriving(room)
+      :look => patter.looking(here)
+      :repeat => last_report
+      :read => patter.reading(hunt)
+      :wait => patter.waiting
+      :tea => patter.making_tea
+      :chat => patter.chatting(here)
+    }
+  }
+
+  @find == find
+    and if has_walked {
+      @seconds == 3 + seconds and @report == "{patter.arriving(here)} {report}"
+    } else {
+      @seconds == seconds and @report == report
+    }
 }
 
 // The lost words could have been anything, or anywhere in their lines, and Dad would have known
@@ -167,7 +184,9 @@ pub proof fn lost_words_make_no_difference(one: Call, other: Call) {
   }
 
   claim one.mind == other.mind
-  claim every at, exchange in one.exchanges { exchange.choice == other.exchanges[at].choice }
+  claim every at, exchange in one.exchanges {
+    exchange.deed.step.choice == other.exchanges[at].deed.step.choice
+  }
 
   prove every n in 0..=one.exchanges.size {
     mind_after(one.exchanges[..n]) == mind_after(other.exchanges[..n])
@@ -183,21 +202,32 @@ fn reply_to(choice: Choice, report: Str, turn: Size) -> Text {
   if choice is :guess(_) { "{patter.bluff(turn)} {report}" } else { report }
 }
 
-// Has Dad act on his choice, and returns his report. `room` is where he was when he chose.
-fn respond(choice: Choice, room: Room, edit hunt: Hunt, last_report: Str) -> Text {
-  match choice {
-    :obey(order) => perform(order, room, edit hunt, last_report)
-    :guess(guess) => perform(guess.order, room, edit hunt, last_report)
+// Has Dad act on his choice, after any walk that it needs.
+fn take_step(step: Step, edit hunt: Hunt, last_report: Str) -> Deed {
+  done = if step.is_out_of_reach() { none } else { step.choice.order() }
+  find: Find = if done is :search(thing) { hunt.search(thing) } else { :nothing }
+  report = match step.choice {
+    :obey(order) | :guess(Guess { order, .. }) =>
+      report_on(order, step.room(), find, hunt, last_report)
     :refrain => patter.refraining
     :ask(question) => patter.asking(question)
   }
+
+  seconds = seconds_for(done)
+  room = step.walk() else return Deed { step, find, report, seconds }
+  Deed {
+    step,
+    find,
+    report: "{patter.arriving(room)} {report}",
+    seconds: seconds_for(:go(room)) + seconds,
+  }
 }
 
-fn perform(order: Order, room: Room, edit hunt: Hunt, last_report: Str) -> Text {
+fn report_on(order: Order, room: Room, find: Find, hunt: Hunt, last_report: Str) -> Text {
   match order {
     :search(thing) | :tidy(thing) | :fix(thing) if thing.room != room =>
       patter.out_of_reach(thing, room)
-    :search(thing) => patter.searching(thing, hunt.search(thing))
+    :search(thing) => patter.searching(thing, find)
     :tidy(thing) => patter.tidying(thing)
     :fix(thing) => patter.fixing(thing)
     :remember(thing) => patter.remembering(thing)

@@ -59,7 +59,7 @@ test "in any call, an instruction that arrives whole is the one he follows" (
     words = line.words_of(phrase?.text() else titled.title())
     if call.ending() is not none or not call.has_time_for(words) { break }
     exchange = call.say(words)
-    if exchange.instruction.lost_count() == 0 { expect exchange.choice == :obey(order) }
+    if exchange.instruction.lost_count() == 0 { expect exchange.deed.step.choice == :obey(order) }
   }
 }
 
@@ -81,7 +81,7 @@ fn plays_and_wins(seed: Int, phrase: fn(Order, Room) -> Text) -> Bool {
     words = line.words_of(phrase(order, call.mind.room)).first_items(call.battery)
     clue = call.hunt.clue
     exchange = call.say(words)
-    done = exchange.choice.order()
+    done = exchange.deed.step.choice.order()
     if call.hunt.clue != clue {
       deeper = Thing.all.filter(
         thing => thing.room.walls >= min(clue.room.walls + 1, 4) and thing.room != clue.room
@@ -129,7 +129,8 @@ test "how you talk to him matters" {
 test "his report names what he did, and what he did it to" {
   order = each(orders.all)
   var hunt = Call(1).hunt
-  report = perform(order, order.room() else :hall, edit hunt, "")
+  find: Find = if order is :search(thing) { hunt.search(thing) } else { :nothing }
+  report = report_on(order, order.room() else :hall, find, hunt, "")
   for thing in Thing.all {
     if order != :look {
       expect report.contains(thing.title()) == (order.thing() == thing)
@@ -149,4 +150,22 @@ test "a chore in another room, which he doesn't do, costs only a reply" {
   var call = Call(1)
   expect said(call.tell("fix the big trunk").reply).contains("Get me there first")
   expect call.battery == full_battery - 4 - 3
+}
+
+test "he walks to a thing if he hears its room's name, as if he had been sent there first" {
+  order = each(orders.all.filter(order => order is :search(_) | :tidy(_) | :fix(_)))
+  room = order.room() else panic("each thing is in a room")
+  if room == :hall { return }
+
+  var call = Call(1)
+  reply = call.tell("{order.title()} in the {room.name}").reply
+  expect said(reply).starts_with(patter.arriving(room))
+  expect call.battery == full_battery - 7 - 3 - if order is :search(_) { 3 } else { 8 }
+
+  var twin = Mind {}
+  for text in [room.name, order.title()] {
+    _ = twin.listen(line.Heard { words: line.words_of(text), crackled: false })
+  }
+
+  expect call.mind == twin
 }

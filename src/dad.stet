@@ -186,6 +186,11 @@ fn Mind.instruction_so_far(self, gist: Gist) -> Gist {
   if gist.answers(start, @room) { gist.after(start) } else { gist }
 }
 
+// Whether the word is in this line, or in an earlier part of the same instruction.
+pub fn Mind.has_heard(self, word: Str, heard: Heard) -> Bool {
+  @instruction_so_far(gist_of(heard.words)).words.has(word)
+}
+
 fn question_about(gist: Gist) -> Question {
   options = gist.options()
 
@@ -266,17 +271,23 @@ fn Mind.topic_age(self, order: Order) -> Int? {
 pub fn Mind.listen(edit self, heard: Heard) -> Choice {
   claim result == (old self).choose(heard)
 
-  // He ends up where he chose to go, and otherwise stays put.
+  // He ends up where he chose to go, or with the thing that he's to search, tidy or fix if he heard
+  // the name of its room. Otherwise he stays put.
   claim @room == match result.order() {
     :go(room) => room
     :tea => Room.kitchen
+    :search(thing) | :tidy(thing) | :fix(thing) if (old self).has_heard(thing.room.name, heard) =>
+      thing.room
     else => old @room
   }
 
-  // He remembers having done what he chose, if it was at hand, and nothing that he didn't do.
+  // He remembers any walk, and having done what he chose if it was then at hand, and nothing that
+  // he didn't do.
   claim every order: Order {
     @done.has(order)
-      == ((old @done).has(order) or (result.order() == order and order.is_at_hand(old @room)))
+      == ((old @done).has(order)
+        or (result.order() == order and order.is_at_hand(@room))
+        or (order == :go(@room) and @room != old @room and result.order() != :tea))
   }
 
   // He remembers exactly what he has asked about, even if he repeats the question, and forgets it
@@ -303,7 +314,12 @@ pub fn Mind.listen(edit self, heard: Heard) -> Choice {
 
   // Even a thing that he's told to leave alone sticks in his mind.
   for thing in Thing.all.filter(thing => gist.names(thing)) { bring_up(edit @topics, thing) }
-  if choice.order() is some(order) { @carry_out(order) }
+  order = choice.order() else return choice
+  if order.thing_to_reach()?.room is some(room) and room != @room and gist.words.has(room.name) {
+    @carry_out(:go(room))
+  }
+
+  @carry_out(order)
   choice
 }
 

@@ -563,3 +563,34 @@ test "other lines about hearing aren't a hello" {
     expect choice_after([text]) == :obey(:repeat)
   }
 }
+
+fn room_after(lines: [Str]) -> Room {
+  var mind = Mind {}
+  for text in lines { _ = mind.listen(hear(text)) }
+  mind.room
+}
+
+test "he walks to a thing if any part of the instruction named its room, even to guess" {
+  parts = each(
+    "search|the lounge|the top drawer",
+    "the top drawer in the living room|tidy it",
+    "the top drawer|the lounge one|what?|fix it",
+    "search the drawer in the lounge|~ ~",
+    "lounge ~ the top drawer",
+  )
+
+  expect room_after(parts.split('|').list()) == :lounge
+}
+
+test "he doesn't walk to remember a thing, to ask, or for a name from another instruction" {
+  parts = each(
+    "remember the top drawer in the lounge",
+    "search the drawer in the lounge",
+    "don't search the top drawer in the lounge",
+    "search the bottom of the drawer in the lounge",
+    "search the drawer in the lounge|search the top drawer",
+    "tidy the drawer in the lounge|search the shelf|the top one",
+  )
+
+  expect room_after(parts.split('|').list()) == :hall
+}

@@ -249,7 +249,7 @@ test "the same small words do no harm in a plain instruction" with scenarios {
     ("try the best coat", best_coat_searched),
     ("come on, search the best coat", best_coat_searched),
     ("search the best coat in this room", best_coat_searched),
-    ("search the top drawer in the living room", "Get me there first"),
+    ("search the top drawer in the living room", "He took that to mean \"search the top drawer\"."),
     ("the best coat\ntidy it", "I've tidied the best coat."),
     ("have a cup of tea", "He took that to mean \"make some tea\"."),
   )
@@ -270,5 +270,38 @@ test "a look at something, a key to keep and a question aren't taken for other o
   text = each("look at that", "hang on to the key", "what do you have, love?")
   with_game(() => {
     expect output_of(text, seed).contains("You: {text} > He had to ask.")
+  })
+}
+
+// Checks the rows of a call's last entry in the transcript, and the time that's left. Returns his
+// reply, lost words and all.
+fn last_reply(seed: Int, lines: [Str], rows: [Str], battery: Int) -> Text {
+  output = output_of(lines.join("\n"), seed)
+  expect output.contains("battery {battery}s) You hang up.")
+
+  entry = output.split_text("You: ").last() else panic("there's no entry")
+  (yours, some(his)) = entry.cut_text(" Dad: ") else panic("there's no reply")
+  expect yours.split_text(" > ").map(row => "{row}")[1..] == rows.map(row => "{row}")
+  his.cut_text(" Lost: ").0.replace("[", "").replace("]", "")
+}
+
+const to_kitchen = "He took that to mean \"go to the kitchen\"."
+const in_coffee_tin = "He took that to mean \"search the coffee tin\"."
+const kitchen_reached = "I'm in the kitchen, and I'm not even looking at the kettle."
+const note_found = "There's another note in the coffee tin!"
+
+test "he walks to a thing if he hears the name of its room, and not otherwise" with scenarios {
+  with_game(() => {
+    expect last_reply(3, ["kitchen, search the coffee tin"], [to_kitchen, in_coffee_tin], 109)
+      .starts_with("{kitchen_reached} {note_found}")
+    expect last_reply(3, ["search the coffee tin"], [in_coffee_tin], 113)
+      == "The coffee tin is in the kitchen, and I'm in the hall. Get me there first."
+  })
+}
+
+test "the room's name can be in an earlier part" (seed: u16) with scenarios {
+  with_game(() => {
+    lines = ["search the tin in the kitchen", "the coffee one"]
+    expect last_reply(seed, lines, [to_kitchen, in_coffee_tin], 102).starts_with(kitchen_reached)
   })
 }

@@ -111,6 +111,11 @@ pub fn Order.thing(self) -> Thing? {
   }
 }
 
+// The thing that he has to reach to do this. He can remember one from anywhere.
+pub fn Order.thing_to_reach(self) -> Thing? {
+  if self is :remember(_) { none } else { @thing() }
+}
+
 // The room that the order is about, if it's about one.
 pub fn Order.room(self) -> Room? {
   match self {

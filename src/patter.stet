@@ -48,7 +48,7 @@ fn listed(things: [Thing], conjunction: Str) -> Text {
 }
 
 pub fn out_of_reach(thing: Thing, room: Room) -> Text {
-  "The {thing.title()} is in the {thing.room.name}, and I'm in the {room.name}. Get me there first. One thing at a time."
+  "The {thing.title()} is in the {thing.room.name}, and I'm in the {room.name}. Get me there first."
 }
 
 pub table arriving(room: Room) -> Str {

@@ -16,12 +16,16 @@ pub fn of_call(phone: Call) -> Text {
 }
 
 fn entry(number: Int, exchange: Exchange) -> Text {
-  [
+  var rows: List<Text> = [
     "{number}. In the {exchange.room.name}",
     labeled("You: ", exchange.instruction.marked()),
-    labeled("   > ", thinking(exchange.choice)),
-    labeled("Dad: ", exchange.reply.marked()),
-  ].join("\n")
+  ]
+
+  step = exchange.deed.step
+  if step.walk() is some(room) { rows.push(labeled("   > ", thinking(:obey(:go(room))))) }
+  rows.push(labeled("   > ", thinking(step.choice)))
+  rows.push(labeled("Dad: ", exchange.reply.marked()))
+  rows.join("\n")
 }
 
 fn thinking(choice: Choice) -> Text {
@@ -59,7 +63,7 @@ table verb_reason(source: Source) -> Str? {
 fn totals(phone: Call) -> Text {
   yours = phone.exchanges.map(exchange => exchange.instruction)
   his = [phone.greeting] + phone.exchanges.map(exchange => exchange.reply)
-  guesses = phone.exchanges.count(exchange => exchange.choice is :guess(_))
+  guesses = phone.exchanges.count(exchange => exchange.deed.step.choice is :guess(_))
   "Lost: {tally(yours)} of your words, and {tally(his)} of his. He made {guesses.with_noun("guess", "guesses")}."
 }
 

@@ -50,7 +50,7 @@ test "the page shows exactly the words that each side missed" (seed: Int, script
     expect words.map(word => word.replace("[", "").replace("]", "")) == typed[at]
     kept = words.filter(word => not is_marked(word)).map(word => line.Word(word))
     expect twin.listen(Heard { words: kept, crackled: words.any(is_marked) })
-      == phone.exchanges[at].choice
+      == phone.exchanges[at].deed.step.choice
   }
 
   expect twin == phone.mind
