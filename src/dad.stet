@@ -186,6 +186,12 @@ fn Mind.instruction_so_far(self, gist: Gist) -> Gist {
   if gist.answers(start, @room) { gist.after(start) } else { gist }
 }
 
+// Whether these words are all that was missing from the instruction that he has asked about.
+pub fn Mind.is_completed_by(self, gist: Gist) -> Bool {
+  start = @unfinished?.as_asked() else return false
+  gist.answers(start, @room) and gist.after(start).plain_order(@room) is not none
+}
+
 // Whether the word is in this line, or in an earlier part of the same instruction.
 pub fn Mind.has_heard(self, word: Str, heard: Heard) -> Bool {
   @instruction_so_far(gist_of(heard.words)).words.has(word)

@@ -2,7 +2,8 @@
 // heard.
 import ./dad { Choice, Mind }
 import ./house { Room }
-import ./line { Heard }
+import ./language { gist_of }
+import ./line { Heard, Word }
 
 // One instruction, what he knew before and after it, and what he chose to do.
 pub data Step { before: Mind, heard: Heard, choice: Choice, after: Mind }
@@ -27,4 +28,44 @@ pub fn Step.room(self) -> Room { @walk() else @before.room }
 
 pub fn Step.is_out_of_reach(self) -> Bool {
   @choice.order()?.thing_to_reach() is some(thing) and thing.room != @room()
+}
+
+// The words of each step in a line. A piece that isn't a step joins the one before, or else the
+// first.
+fn cut_into_steps(mind: Mind, words: [Word]) -> List<List<Word>> {
+  var steps = List<List<Word>>(), current = List<Word>(), has_step = false
+  for at, piece in pieces_of(words) {
+    if is_step(mind, piece, at == 0) {
+      if has_step { steps.push(replace(edit current, [])) }
+      has_step = true
+    }
+
+    current.extend(piece)
+  }
+
+  steps.push(current)
+  steps
+}
+
+// Cuts before each "and" or "then" that has something to follow, so "and then" is one cut.
+fn pieces_of(words: [Word]) -> List<List<Word>> {
+  var pieces = List<List<Word>>(), current = List<Word>()
+  for word in words {
+    if language.is_joiner(word) and not language.has_only_joiners(current) {
+      pieces.push(replace(edit current, []))
+    }
+
+    current.push(word)
+  }
+
+  pieces.push(current)
+  pieces
+}
+
+fn is_step(mind: Mind, piece: [Word], is_first: Bool) -> Bool {
+  gist = gist_of(piece)
+  if gist.has_thing() or Room.all.any(room => gist.has_room(room)) { return true }
+  if is_first and mind.is_completed_by(gist) { return true }
+  order = gist.plain_order(mind.room)
+  order == :read or (order == :look and not gist.is_bare_look())
 }

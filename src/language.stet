@@ -64,6 +64,13 @@ fn bare(word: Str) -> Text {
   plain
 }
 
+pub fn is_joiner(word: Word) -> Bool { bare(word) is "and" | "then" }
+
+// Whether there's nothing here but "and", "then" and punctuation.
+pub fn has_only_joiners(words: [Word]) -> Bool {
+  words.all(word => is_joiner(word) or bare(word).is_empty())
+}
+
 // The words of a line that matter.
 pub data Gist {
   keywords: List<Text> = [],  // verbs, rooms and the names of things
@@ -216,6 +223,14 @@ pub fn Gist.has_verb(self, verb: Verb) -> Bool {
 }
 
 pub fn Gist.has_room(self, room: Room) -> Bool { @keywords.has(room.name) }
+
+// Whether there's a word of any thing's name.
+pub fn Gist.has_thing(self) -> Bool {
+  Thing.all.any(thing => @keywords.any(word => thing.is_called(word)))
+}
+
+// True of "look" and "have a look", which don't say where.
+pub fn Gist.is_bare_look(self) -> Bool { @keywords is ["look"] and @points_at is none }
 
 // Whether both words of the thing's name are there.
 pub fn Gist.names(self, thing: Thing) -> Bool {
