@@ -1,6 +1,6 @@
 // One phone call, from hello to the end, with a record of every word.
 import random
-import ./dad { Choice, Guess, Mind }
+import ./dad { Guess, Mind }
 import ./errand { Step }
 import ./house { Room }
 import ./hunt { Find, Hunt, Trail }
@@ -22,10 +22,17 @@ pub table seconds_for(order: Order?) -> Seconds {
 // A step that Dad took, and what came of it.
 pub data Deed { step: Step, find: Find, report: Text, seconds: Seconds }
 
+pub fn Deed.is_guess(self) -> Bool { @step.choice is :guess(_) }
+
+fn Deed.ends_the_errand(self) -> Bool {
+  @find != :nothing or @step.choice is :ask(_) or @step.is_out_of_reach()
+}
+
 pub data Exchange {
   room: Room,  // where Dad was as he listened
   instruction: Speech,
-  deed: Deed,
+  deeds: List<Deed>,
+  has_left_the_rest: Bool,
   reply: Speech,
 }
 
@@ -40,21 +47,38 @@ pub type Call {
   pub readonly greeting: Speech,
   pub readonly exchanges: List<Exchange> = [],
 }
-  // All that Dad knows, and each choice that he has made, comes from what got through to him.
+  // All that Dad knows, and each choice that he has made, comes from what got through to him and
+  // what he found.
   claim @mind == mind_after(@exchanges)
   claim has_his_own_choices(@exchanges)
 
 spec fn mind_after(exchanges: [Exchange]) -> Mind? {
   last = exchanges.last() else return Mind {}
-  mind = try mind_after(exchanges[..exchanges.size - 1])
-  mind.after(last.instruction.heard())
+  last.deeds.last()?.step.after
 }
 
 spec fn has_his_own_choices(exchanges: [Exchange]) -> Bool {
   every at, exchange in exchanges {
     mind_after(exchanges[..at]) is some(mind)
-      and exchange.deed.step.choice == mind.choose(exchange.instruction.heard())
+      and errand.known_plan(mind, exchange.instruction.heard()) is some(plan)
+      and follows(exchange.deeds, plan)
   }
+}
+
+// Whether he took the plan's steps in order, up to the first that had to stop him and no further.
+spec fn follows(deeds: [Deed], plan: [Step]) -> Bool {
+  1 <= deeds.size <= plan.size and every at, deed in deeds {
+    deed.step == plan[at]
+      and (at == deeds.size - 1) == (at == plan.size - 1 or deed.has_to_stop_him())
+  }
+}
+
+// A find, a question or a thing that he can't reach.
+spec fn Deed.has_to_stop_him(self) -> Bool {
+  @find is :first_note(_) | :second_note(_) | :key(_) | :strongbox | :passport
+    or @step.choice is :ask(_)
+    or (@step.choice.order() is :search(thing) | :tidy(thing) | :fix(thing)
+      and thing.room != @step.after.room)
 }
 
 pub fn Call.new(seed: Int) -> Call {
@@ -80,16 +104,19 @@ pub fn Call.has_time_for(self, words: [Word]) -> Bool { words.size <= @battery }
 pub fn Call.say(edit self, words: [Word]) -> Exchange {
   require @ending() is none, @has_time_for(words)
 
-  // His choice comes from what he knew and what got through.
-  claim result.deed.step == Step(old @mind, result.instruction.heard())
-  claim result.room == old @mind.room and @mind == result.deed.step.after
+  // His choices come from what he knew and what got through. He never goes on past a find, a
+  // question or a thing that he can't reach, and nothing else stops him.
+  claim errand.known_plan(old @mind, result.instruction.heard()) is some(plan)
+    and follows(result.deeds, plan)
+    and result.has_left_the_rest == (result.deeds.size < plan.size)
+  claim result.room == old @mind.room and @mind == result.deeds.last()?.step.after
 
   // Every word of yours and of his goes on the record, and the record is never changed. All that he
-  // says is his report, after a bluff if he guessed.
+  // says is his report, after one bluff if he guessed.
   claim result.instruction.is_record_of(words)
   claim result.reply.is_record_of(
     line.words_of(
-      if result.deed.step.choice is :guess(_) {
+      if any deed in result.deeds { deed.step.choice is :guess(_) } {
         "{patter.bluff(old @exchanges.size)} {@last_report}"
       } else {
         @last_report
@@ -98,28 +125,33 @@ pub fn Call.say(edit self, words: [Word]) -> Exchange {
   )
   claim @exchanges == old @exchanges + [result] and @greeting == old @greeting
 
-  // He does what he chose, and nothing else, and says so.
-  claim result.deed.is_true_to_its_step(old @hunt, old @last_report)
-  claim @hunt == hunt_after(old @hunt, result.deed.step)
-  claim @last_report == result.deed.report
+  // He does what he chose, and nothing else, and says so. Only his last step can find anything.
+  claim every deed in result.deeds { deed.is_true_to_its_step(old @hunt, old @last_report) }
+  claim result.deeds.last() is some(last) and @hunt == hunt_after(old @hunt, last.step)
+  claim @last_report
+    == full_report(result.deeds, result.has_left_the_rest and not @hunt.has_passport())
 
   // You pay for your words, and for no more than he really did. So the call can't go on for ever.
-  claim @battery == max(old @battery - words.size - result.deed.seconds, 0)
+  claim @battery == max(old @battery - words.size - result.deeds.sum(deed => deed.seconds), 0)
   claim @battery < old @battery
 
   room = @mind.room
   instruction = line.transmit(words, room.loss(), edit @rng)
-  deed = take_step(Step(@mind, instruction.heard()), edit @hunt, @last_report)
-  @mind = deed.step.after
-  @last_report = deed.report
+  plan = errand.plan(@mind, instruction.heard())
+  deeds = take_steps(plan, edit @hunt, @last_report)
+  has_left_the_rest = deeds.size < plan.size
+
+  // The steps that he left leave no trace in his mind.
+  @mind = deeds[deeds.size - 1].step.after
+  @last_report = full_report(deeds, has_left_the_rest and not @hunt.has_passport())
 
   // He replies from wherever he has got to.
-  reply_text = reply_to(deed.step.choice, @last_report, @exchanges.size)
+  reply_text = reply_to(deeds, @last_report, @exchanges.size)
   reply = line.transmit(line.words_of(reply_text), @mind.room.loss(), edit @rng)
 
-  // The battery always lasts until he has finished his reply.
-  @battery = max(@battery - words.size - deed.seconds, 0)
-  exchange = Exchange { room, instruction, deed, reply }
+  // The battery always lasts until he has finished his errand and his reply.
+  @battery = max(@battery - words.size - deeds.sum(deed => deed.seconds), 0)
+  exchange = Exchange { room, instruction, deeds, has_left_the_rest, reply }
   @exchanges.push(exchange)
   exchange
 }
@@ -175,17 +207,19 @@ spec fn Deed.is_true_to_its_step(self, hunt: Hunt, last_report: Text) -> Bool {
     }
 }
 
-// The lost words could have been anything, or anywhere in their lines, and Dad would have known
-// and chosen just the same, on that turn and on every later one.
+// The lost words could have been anything, or anywhere in their lines, and the trail could lead
+// anywhere. If Dad found the same things, he would have known and chosen just the same, on that
+// turn and on every later one.
 pub proof fn lost_words_make_no_difference(one: Call, other: Call) {
   require one.exchanges.size == other.exchanges.size
   require every at, exchange in one.exchanges {
     sound_alike(exchange.instruction, other.exchanges[at].instruction)
+      and find_alike(exchange.deeds, other.exchanges[at].deeds)
   }
 
   claim one.mind == other.mind
   claim every at, exchange in one.exchanges {
-    exchange.deed.step.choice == other.exchanges[at].deed.step.choice
+    take_the_same_steps(exchange.deeds, other.exchanges[at].deeds)
   }
 
   prove every n in 0..=one.exchanges.size {
@@ -193,13 +227,40 @@ pub proof fn lost_words_make_no_difference(one: Call, other: Call) {
   }
 }
 
+// Whether each step that he took in both turned up the same thing.
+spec fn find_alike(one: [Deed], other: [Deed]) -> Bool {
+  every at, deed in one {
+    if at < other.size and deed.step == other[at].step { deed.find == other[at].find }
+  }
+}
+
+spec fn take_the_same_steps(one: [Deed], other: [Deed]) -> Bool {
+  one.size == other.size and every at, deed in one { deed.step == other[at].step }
+}
+
 spec fn sound_alike(one: Speech, other: Speech) -> Bool {
   one.heard().words == other.heard().words and (one.lost_count() > 0) == (other.lost_count() > 0)
 }
 
 // All that Dad says on a turn.
-fn reply_to(choice: Choice, report: Str, turn: Size) -> Text {
-  if choice is :guess(_) { "{patter.bluff(turn)} {report}" } else { report }
+fn reply_to(deeds: [Deed], report: Str, turn: Size) -> Text {
+  if deeds.any(deed => deed.is_guess()) { "{patter.bluff(turn)} {report}" } else { report }
+}
+
+fn full_report(deeds: [Deed], mentions_the_rest: Bool) -> Text {
+  report = deeds.map(deed => deed.report).join(" ")
+  if mentions_the_rest { "{report} {patter.leaving_the_rest}" } else { report }
+}
+
+fn take_steps(plan: [Step], edit hunt: Hunt, last_report: Str) -> List<Deed> {
+  var deeds = List<Deed>()
+  for step in plan {
+    deed = take_step(step, edit hunt, last_report)
+    deeds.push(deed)
+    if deed.ends_the_errand() { break }
+  }
+
+  deeds
 }
 
 // Has Dad act on his choice, after any walk that it needs.

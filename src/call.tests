@@ -1,8 +1,11 @@
+import ./dad { Choice }
 import ./house { Thing }
 import ./orders
 import ./phrasebook { Phrase }
 
 fn Call.tell(edit self, text: Str) -> Exchange { @say(line.words_of(text)) }
+
+fn Exchange.choices(self) -> List<Choice> { @deeds.map(deed => deed.step.choice) }
 
 fn said(speech: Speech) -> Text { speech.words.map(word => word.text).join(" ") }
 
@@ -59,7 +62,7 @@ test "in any call, an instruction that arrives whole is the one he follows" (
     words = line.words_of(phrase?.text() else titled.title())
     if call.ending() is not none or not call.has_time_for(words) { break }
     exchange = call.say(words)
-    if exchange.instruction.lost_count() == 0 { expect exchange.deed.step.choice == :obey(order) }
+    if exchange.instruction.lost_count() == 0 { expect exchange.choices() == [:obey(order)] }
   }
 }
 
@@ -81,7 +84,8 @@ fn plays_and_wins(seed: Int, phrase: fn(Order, Room) -> Text) -> Bool {
     words = line.words_of(phrase(order, call.mind.room)).first_items(call.battery)
     clue = call.hunt.clue
     exchange = call.say(words)
-    done = exchange.deed.step.choice.order()
+    [choice] = exchange.choices() else panic("that was one step")
+    done = choice.order()
     if call.hunt.clue != clue {
       deeper = Thing.all.filter(
         thing => thing.room.walls >= min(clue.room.walls + 1, 4) and thing.room != clue.room

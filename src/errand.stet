@@ -30,6 +30,25 @@ pub fn Step.is_out_of_reach(self) -> Bool {
   @choice.order()?.thing_to_reach() is some(thing) and thing.room != @room()
 }
 
+// The steps that he would take for a line, if none of them stopped him.
+pub fn plan(mind: Mind, heard: Heard) -> List<Step> {
+  // A "don't" or a word that he doesn't know stops it all.
+  gist = gist_of(heard.words)
+  if gist.is_negative or gist.strange_word is not none { return [Step(mind, heard)] }
+
+  var steps = List<Step>()
+  for words in cut_into_steps(mind, heard.words) {
+    // He can't tell which step crackled.
+    step = Step(steps.last()?.after else mind, Heard { words, crackled: heard.crackled })
+    steps.push(step)
+  }
+
+  steps
+}
+
+// The same, for claims. To them, it's none if the call panics.
+pub fn known_plan(mind: Mind, heard: Heard) -> List<Step>? { plan(mind, heard) }
+
 // The words of each step in a line. A piece that isn't a step joins the one before, or else the
 // first.
 fn cut_into_steps(mind: Mind, words: [Word]) -> List<List<Word>> {

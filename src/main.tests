@@ -305,3 +305,107 @@ test "the room's name can be in an earlier part" (seed: u16) with scenarios {
     expect last_reply(seed, lines, [to_kitchen, in_coffee_tin], 102).starts_with(kitchen_reached)
   })
 }
+
+const to_lounge = "He took that to mean \"go to the lounge\"."
+const in_best_coat = "He took that to mean \"search the best coat\"."
+const had_to_ask = "He had to ask."
+const rest_left = "He left the rest."
+
+test "he takes each step of an errand in turn" (seed: u16) with scenarios {
+  with_game(() => {
+    errand = "go to the kitchen and search the coffee tin"
+    expect last_reply(3, [errand], [to_kitchen, in_coffee_tin], 105)
+      .starts_with("{kitchen_reached} {note_found}")
+
+    looked = "He took that to mean \"look around\"."
+    expect last_reply(seed, ["go to the kitchen and look around"], [to_kitchen, looked], 107)
+      .starts_with("{kitchen_reached} I'm in the kitchen. There's the biscuit tin,")
+
+    lines = ["the best coat", "search it and go to the lounge"]
+    expect last_reply(seed, lines, [in_best_coat, to_lounge], 101).starts_with(best_coat_searched)
+  })
+}
+
+test "an and that joins no second step leaves one instruction" (seed: u16) with scenarios {
+  (text, battery) = each(
+    ("go and search the best coat", 111),
+    ("search the best coat and come back", 110),
+    ("go to the best coat and have a look", 108),
+  )
+
+  with_game(() => {
+    expect last_reply(seed, [text], [in_best_coat], battery) == best_coat_searched
+  })
+}
+
+test "he leaves the rest once he has found a note" with scenarios {
+  with_game(() => {
+    errand = "kitchen then search the coffee tin then hall"
+    reply = last_reply(3, [errand], [to_kitchen, in_coffee_tin, rest_left], 106)
+    expect reply.contains(note_found) and reply.ends_with("I'll leave the rest.")
+    expect output_of("{errand}\nwait", 3).contains("2. In the kitchen")
+  })
+}
+
+test "his one reply comes from where he ends up, and he can say it all again" with scenarios {
+  with_game(() => {
+    errand = "kitchen then search the biscuit tin then hall"
+    reply = "{kitchen_reached} Nothing in the biscuit tin but sewing needles. Forty years, and it fools me every time. Back in the hall. Oh, that's better, you could be stood next to me."
+    output = output_of("{errand}\nsay that again", 3)
+    expect output.contains(hall_reply(reply, 103)) and output.contains(hall_reply(reply, 97))
+  })
+}
+
+test "he leaves the rest if he has to ask, and the answer finishes only that step" (seed: u16)
+    with scenarios {
+  with_game(() => {
+    errand = "search the coat and go to the lounge"
+    expect last_reply(seed, [errand], [had_to_ask, rest_left], 109)
+      == "Which one, the winter coat or the best coat? I'll leave the rest."
+    expect last_reply(seed, [errand, "the best one"], [in_best_coat], 103) == best_coat_searched
+  })
+}
+
+test "a don't or a strange word anywhere stops the whole errand" (seed: u16) with scenarios {
+  with_game(() => {
+    refrained = "He understood that he wasn't to do something."
+    expect last_reply(seed, ["go to the kitchen and don't search the coffee tin"], [refrained], 107)
+      == "Right you are, I won't. So what DO you want me to do?"
+    expect last_reply(seed, ["go to the kitchen and sniff the coffee tin"], [had_to_ask], 108)
+      .starts_with("What do you mean, \"sniff\"?")
+  })
+}
+
+test "he may guess at any step if a word of the line was lost" with scenarios {
+  with_game(() => {
+    lines = ["lounge", "go to the kitchen and search the tin"]
+    expect last_reply(1, lines, [to_kitchen, had_to_ask], 102)
+      == "{kitchen_reached} Which one, the biscuit tin or the coffee tin?"
+
+    guessed = "He guessed \"search the biscuit tin\", because he's a creature of habit."
+    expect last_reply(41, lines, [to_kitchen, guessed], 102)
+      .starts_with("Say no more. {kitchen_reached} Nothing in the biscuit tin")
+    expect output_of(lines.join("\n"), 41).contains("You: go to [the] kitchen and search the tin")
+  })
+}
+
+test "what becomes of an errand depends on which word is lost" with scenarios {
+  with_game(() => {
+    lines = ["lounge", "go to the kitchen and search the coffee tin"]
+    expect last_reply(35, lines, [to_kitchen, in_coffee_tin], 101).starts_with(kitchen_reached)
+
+    guessed = "He guessed \"tidy the coffee tin\", because that's what he always does with it."
+    expect last_reply(17, lines, [to_kitchen, guessed], 96).contains("I've tidied the coffee tin.")
+    expect last_reply(8, lines, [in_coffee_tin], 104)
+      .ends_with("I'm in the lounge. Get me there first.")
+  })
+}
+
+test "the battery lasts to the end of an errand" with scenarios {
+  with_game(() => {
+    output = output_of("{"wait\n".repeat(28)}kitchen then search the coffee tin\n", 3)
+    expect output.contains("battery 8s)") and output.contains("The line goes dead.")
+    expect output.contains("> {to_kitchen} > {in_coffee_tin} Dad:")
+    expect output.replace("[", "").replace("]", "").contains("{note_found} \"First place")
+  })
+}

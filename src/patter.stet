@@ -20,6 +20,8 @@ pub fn bluff(turn: Size) -> Str {
 
 pub const refraining = "Right you are, I won't. So what DO you want me to do?"
 
+pub const leaving_the_rest = "I'll leave the rest."
+
 pub fn asking(question: Question) -> Text {
   match question {
     :strange_word(word) =>

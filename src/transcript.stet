@@ -21,9 +21,12 @@ fn entry(number: Int, exchange: Exchange) -> Text {
     labeled("You: ", exchange.instruction.marked()),
   ]
 
-  step = exchange.deed.step
-  if step.walk() is some(room) { rows.push(labeled("   > ", thinking(:obey(:go(room))))) }
-  rows.push(labeled("   > ", thinking(step.choice)))
+  for deed in exchange.deeds {
+    if deed.step.walk() is some(room) { rows.push(labeled("   > ", thinking(:obey(:go(room))))) }
+    rows.push(labeled("   > ", thinking(deed.step.choice)))
+  }
+
+  if exchange.has_left_the_rest { rows.push(labeled("   > ", "He left the rest.")) }
   rows.push(labeled("Dad: ", exchange.reply.marked()))
   rows.join("\n")
 }
@@ -63,7 +66,7 @@ table verb_reason(source: Source) -> Str? {
 fn totals(phone: Call) -> Text {
   yours = phone.exchanges.map(exchange => exchange.instruction)
   his = [phone.greeting] + phone.exchanges.map(exchange => exchange.reply)
-  guesses = phone.exchanges.count(exchange => exchange.deed.step.choice is :guess(_))
+  guesses = phone.exchanges.sum(exchange => exchange.deeds.count(deed => deed.is_guess()))
   "Lost: {tally(yours)} of your words, and {tally(his)} of his. He made {guesses.with_noun("guess", "guesses")}."
 }
 

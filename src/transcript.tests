@@ -1,13 +1,15 @@
 import ./dad { Mind }
+import ./errand
 import ./line { Heard }
 import ./orders { Order }
 
-// What a player might type: an order, an order not to, or anything at all.
-type Typed = order(Order) | ban(Order) | forgery(Order) | other(Text)
+// What a player might type: an order or two, an order not to, or anything at all.
+type Typed = order(Order) | errand(Order, Order) | ban(Order) | forgery(Order) | other(Text)
 
 fn Typed.text(self) -> Text {
   match self {
     :order(order) => order.title()
+    :errand(first, second) => "{first.title()} and {second.title()}"
     :ban(order) => "don't {order.title()}"
     :forgery(order) => "[please] {order.title()} ~~~"
     :other(text) => text
@@ -49,8 +51,11 @@ test "the page shows exactly the words that each side missed" (seed: Int, script
   for at, words in yours {
     expect words.map(word => word.replace("[", "").replace("]", "")) == typed[at]
     kept = words.filter(word => not is_marked(word)).map(word => line.Word(word))
-    expect twin.listen(Heard { words: kept, crackled: words.any(is_marked) })
-      == phone.exchanges[at].deed.step.choice
+    plan = errand.plan(twin, Heard { words: kept, crackled: words.any(is_marked) })
+    exchange = phone.exchanges[at]
+    steps = exchange.deeds.map(deed => deed.step)
+    expect steps == if exchange.has_left_the_rest { plan[..steps.size] } else { plan[..] }
+    twin = steps[steps.size - 1].after
   }
 
   expect twin == phone.mind
