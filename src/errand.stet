@@ -39,7 +39,12 @@ pub fn plan(mind: Mind, heard: Heard) -> List<Step> {
   var steps = List<Step>()
   for words in cut_into_steps(mind, heard.words) {
     // He can't tell which step crackled.
-    step = Step(steps.last()?.after else mind, Heard { words, crackled: heard.crackled })
+    crackled = heard.crackled
+    step = match steps.last() {
+      some(last) => Step(last.after, Heard { words: with_verb(words, last), crackled })
+      none => Step(mind, Heard { words, crackled })
+    }
+
     steps.push(step)
   }
 
@@ -48,6 +53,17 @@ pub fn plan(mind: Mind, heard: Heard) -> List<Step> {
 
 // The same, for claims. To them, it's none if the call panics.
 pub fn known_plan(mind: Mind, heard: Heard) -> List<Step>? { plan(mind, heard) }
+
+// A step that has a thing and no verb takes the verb of the one before, if that was about a thing.
+fn with_verb(words: [Word], last: Step) -> List<Word> {
+  gist = gist_of(words)
+  order = last.choice.order() else return words
+  if order.thing() is none or not gist.has_thing() or not gist.has_no_verb() { return words }
+
+  // "Search" in place of "try" would lose the figure of speech in "... and the best coat on".
+  verb = if last.before.has_heard("try", last.heard) { "try" } else { order.verb().name }
+  [Word(verb)] + words
+}
 
 // The words of each step in a line. A piece that isn't a step joins the one before, or else the
 // first.

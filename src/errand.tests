@@ -1,4 +1,5 @@
 import ./line
+import ./orders { Order }
 
 // A ~ stands for a word that was lost.
 fn hear(text: Str) -> Heard {
@@ -59,4 +60,42 @@ test "a first piece is a step if it completes what he asked about" {
   expect_cuts(["the coat"], "search it and go to the lounge")
   expect_cuts(["the best coat"], "wait and go to the lounge")
   expect_cuts(["the best coat"], "lounge and search it")
+}
+
+fn choices(earlier: [Str], text: Str) -> List<Choice> {
+  plan(mind_after(earlier), hear(text)).map(step => step.choice)
+}
+
+test "a thing with no verb takes the verb of the step before" {
+  verb = each("search", "look in", "find", "try", "go and clean", "mend", "remember")
+  steps = ["the winter coat", "the best one, love", "the top drawer in the lounge"]
+  alone = steps.flat_map(step => choices([], "{verb} {step}"))
+  expect alone.all(choice => choice is :obey(_))
+  expect choices([], "{verb} {steps.join(" and ")}") == alone
+  expect choices([verb], steps.join(" then ")) == alone
+}
+
+test "it takes a verb that he guessed, and keeps it while he asks which thing" {
+  expect choices([], "~ the best coat and the winter coat").map(choice => choice.order())
+    == [Order.tidy(:best_coat), :tidy(:winter_coat)]
+
+  asked = plan(Mind {}, hear("fix the winter coat and the coat"))[1].after
+  expect asked.choose(hear("the best one")) == :obey(:fix(:best_coat))
+}
+
+test "it takes none if it has a weak verb or no thing, or the step before had no thing" {
+  (first, second) = each(
+    ("tidy the winter coat", "go to the best coat"),
+    ("tidy the winter coat", "find the best coat"),
+    ("tidy the winter coat", "the lounge"),
+    ("tidy the winter coat then hall", "the best coat"),
+    ("look around", "the best coat"),
+  )
+
+  expect choices([], "{first} and {second}").last() == choices([], second).last()
+}
+
+test "a try that's passed on can still make a figure of speech" {
+  expect choices([], "try the winter coat and the best coat on")[1] == :ask(:muddle)
+  expect choices(["try"], "the winter coat and the best coat on")[1] == :ask(:muddle)
 }

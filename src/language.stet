@@ -229,6 +229,12 @@ pub fn Gist.has_thing(self) -> Bool {
   Thing.all.any(thing => @keywords.any(word => thing.is_called(word)))
 }
 
+// Whether there's no verb at all, even a weak one. "Love" and "thanks" aren't verbs.
+pub fn Gist.has_no_verb(self) -> Bool {
+  @hints.all(verb => verb == :chat)
+    and not Verb.all.any(verb => @keywords.any(word => verb.has_word(word)))
+}
+
 // True of "look" and "have a look", which don't say where.
 pub fn Gist.is_bare_look(self) -> Bool { @keywords is ["look"] and @points_at is none }
 

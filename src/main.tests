@@ -409,3 +409,11 @@ test "the battery lasts to the end of an errand" with scenarios {
     expect output.replace("[", "").replace("]", "").contains("{note_found} \"First place")
   })
 }
+
+test "one verb does for two things" (seed: u16) with scenarios {
+  with_game(() => {
+    errand = "search the winter coat and the best coat and then lounge"
+    rows = ["He took that to mean \"search the winter coat\".", in_best_coat, to_lounge]
+    expect last_reply(seed, [errand], rows, 100).contains("{best_coat_searched} I'm in the lounge.")
+  })
+}
