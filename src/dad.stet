@@ -26,7 +26,8 @@ pub type Choice =
 
 pub type Question =
   | strange_word(Text)
-  | muddle  // the words go against each other, or aren't in a sense that he knows
+  | muddle    // the words go against each other, or aren't in a sense that he knows
+  | too_much  // more steps than he can take at once
   | which(List<Order>)
 
 pub data Guess { order: Order, verb_from: Source, target_from: Source }

@@ -5,6 +5,8 @@ import ./house { Room }
 import ./language { gist_of }
 import ./line { Heard, Word }
 
+const max_steps = 3
+
 // One instruction, what he knew before and after it, and what he chose to do.
 pub data Step { before: Mind, heard: Heard, choice: Choice, after: Mind }
 
@@ -36,8 +38,14 @@ pub fn plan(mind: Mind, heard: Heard) -> List<Step> {
   gist = gist_of(heard.words)
   if gist.is_negative or gist.strange_word is not none { return [Step(mind, heard)] }
 
+  parts = cut_into_steps(mind, heard.words)
+  if parts.size > max_steps {
+    after = Mind { ..mind, last_verb: none, unfinished: none }
+    return [Step { before: mind, heard, choice: :ask(:too_much), after }]
+  }
+
   var steps = List<Step>()
-  for words in cut_into_steps(mind, heard.words) {
+  for words in parts {
     // He can't tell which step crackled.
     crackled = heard.crackled
     step = match steps.last() {

@@ -99,3 +99,21 @@ test "a try that's passed on can still make a figure of speech" {
   expect choices([], "try the winter coat and the best coat on")[1] == :ask(:muddle)
   expect choices(["try"], "the winter coat and the best coat on")[1] == :ask(:muddle)
 }
+
+test "three steps aren't too much, whatever walks and other pieces they have" {
+  text = "go and search the top drawer in the lounge and the best coat in the hall and then loft"
+  expect plan(Mind {}, hear(text)).map(step => step.after.room) == [Room.lounge, :hall, :loft]
+}
+
+test "four are, and he drops what he asked about and keeps none of them in mind" {
+  text = each("search it and lounge and read the note and the top drawer", "hall ~ and ".repeat(4))
+  mind = mind_after(["the best coat"])
+  [step] = plan(mind, hear(text)) else panic("he took several steps")
+  expect step.choice == :ask(:too_much) and step.after == Mind { topics: [:best_coat] }
+}
+
+test "a don't or a strange word comes before there being too much" {
+  expect choices([], "hall then loft then cellar then not the study") == [:refrain]
+  expect choices([], "hall then loft then cellar then study then shed")
+    == [:ask(:strange_word("shed"))]
+}

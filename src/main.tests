@@ -417,3 +417,12 @@ test "one verb does for two things" (seed: u16) with scenarios {
     expect last_reply(seed, [errand], rows, 100).contains("{best_coat_searched} I'm in the lounge.")
   })
 }
+
+test "four steps are too much at once" (seed: u16) with scenarios {
+  with_game(() => {
+    errand = "lounge then kitchen then garage then cellar"
+    expect output_of(errand, seed)
+      .contains(hall_reply("That's too much at once. Three things at most, love.", 110))
+    _ = last_reply(seed, [errand], [had_to_ask], 110)
+  })
+}

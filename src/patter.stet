@@ -27,6 +27,7 @@ pub fn asking(question: Question) -> Text {
     :strange_word(word) =>
       "What do you mean, \"{word}\"? Keep it simple: a room to go to, or a thing to search."
     :muddle => "You've lost me. One thing at a time, love."
+    :too_much => "That's too much at once. Three things at most, love."
     :which(options) => asking_which(options)
   }
 }
