@@ -173,3 +173,110 @@ test "he walks to a thing if he hears its room's name, as if he had been sent th
 
   expect call.mind == twin
 }
+
+// Says the words on a line that happens to lose none of them.
+fn Call.tell_whole(edit self, text: Str) -> Exchange {
+  loop {
+    var rng = copy @rng
+    if line.transmit(line.words_of(text), @mind.room.loss(), edit rng).lost_count() == 0 { break }
+    @rng = rng
+  }
+
+  @tell(text)
+}
+
+// A place to send him. Those on the trail come up often, so that he has something to find.
+type Place = first_note | second_note | key | strongbox | other(Thing) | coat
+
+fn Place.thing(self, trail: Trail) -> Thing {
+  match self {
+    :first_note => trail.first_note
+    :second_note => trail.second_note
+    :key => trail.key
+    :strongbox => trail.strongbox
+    :other(thing) => thing
+    :coat => :best_coat
+  }
+}
+
+type Wording = room | look | read | vague | no_verb | search | tidy | fix | remember
+
+data Leg { wording: Wording, place: Place, names_the_room: Bool }
+
+type Legs = List<Leg> where 1 <= it.size <= 3
+
+fn Leg.text(self, trail: Trail) -> Text {
+  thing = @place.thing(trail)
+  room = if @names_the_room { " {thing.room.name}" } else { "" }
+  match @wording {
+    :room => thing.room.name
+    :look => "look around"
+    :read => "read the note"
+    :vague => "search {thing.noun}{room}"
+    :no_verb => "{thing.title()}{room}"
+    :search | :tidy | :fix | :remember => "{@wording.name} {thing.title()}{room}"
+  }
+}
+
+// The twin is told the steps a line at a time, by someone who goes only by what he says.
+test "an errand does what its steps would do in turn, up to where he stops" (
+  seed: Int,
+  earlier: Place?,
+  legs: Legs,
+) {
+  var call = Call(seed)
+  trail = call.hunt.trail
+  if earlier?.thing(trail) is some(thing) {
+    _ = call.tell_whole("{thing.room.name} search {thing.title()}")
+    _ = call.tell_whole("hall")
+  }
+
+  var twin = copy call, reports = List<Text>(), seconds = 0, verb = ""
+  for leg in legs {
+    text = if leg.wording == :no_verb { "{verb} {leg.text(trail)}" } else { leg.text(trail) }
+    twin.battery = full_battery
+    report = said(twin.tell_whole(text).reply)
+    reports.push(report)
+    seconds += full_battery - twin.battery - text.words().count()
+
+    signs = ["note in the", "A key!", "strongbox", "Get me there", "Which one", "want doing"]
+    if signs.any(sign => report.contains(sign)) { break }
+    verb = match leg.wording {
+      :room | :look | :read => ""
+      :no_verb => verb
+      else => leg.wording.name
+    }
+  }
+
+  is_cut_short = reports.size < legs.size
+  if is_cut_short and not twin.hunt.has_passport() { reports.push("I'll leave the rest.") }
+
+  errand = legs.map(leg => leg.text(trail)).join(" and ")
+  battery = call.battery - errand.words().count() - seconds
+  exchange = call.tell_whole(errand)
+  expect (said(exchange.reply), exchange.has_left_the_rest) == (reports.join(" "), is_cut_short)
+  expect call.hunt == twin.hunt and call.battery == battery
+  expect Mind { ..call.mind, unfinished: none } == Mind { ..twin.mind, unfinished: none }
+  expect call.mind.unfinished?.options() == twin.mind.unfinished?.options()
+  if call.ending() is none {
+    expect said(call.tell_whole("pardon").reply) == reports.join(" ")
+  }
+}
+
+test "he doesn't mention the rest once he has the passport" {
+  var call = Call(3)
+  Trail { key, strongbox, .. } = call.hunt.trail
+  first = call.tell_whole("{key.room.name} search {key.title()} then hall")
+  expect said(first.reply).ends_with("I'll leave the rest.")
+
+  _ = call.tell_whole("hall")
+  last = call.tell_whole("{strongbox.room.name} search {strongbox.title()} then hall")
+  expect said(last.reply).ends_with("I knew where it was all along.") and last.has_left_the_rest
+  expect call.ending() == :found_passport and call.mind.room == strongbox.room
+}
+
+test "he goes on after remembering a thing that's in another room" {
+  var call = Call(3)
+  expect call.tell("remember the big trunk and go to the loft").choices()
+    == [:obey(:remember(:big_trunk)), :obey(:go(:loft))]
+}
