@@ -426,3 +426,13 @@ test "four steps are too much at once" (seed: u16) with scenarios {
     _ = last_reply(seed, [errand], [had_to_ask], 110)
   })
 }
+
+test "the errand that help shows is one that he carries out" with scenarios {
+  with_game(() => {
+    errand = "go to the kitchen and search the coffee tin and the coffee jar"
+    expect output_of("help\n").count(errand) == 2
+
+    in_coffee_jar = "He took that to mean \"search the coffee jar\"."
+    _ = last_reply(6, [errand], [to_kitchen, in_coffee_tin, in_coffee_jar], 98)
+  })
+}

@@ -20,12 +20,15 @@ pub fn opening() -> Text {
 
 pub fn help() -> Text {
   """
-    Type what you say to Dad, one instruction to a line, such as:
+    Type what you say to Dad, such as:
       go to the kitchen        search the coffee tin    remember the big trunk
       read the note            say that again           look around
+    Or send him on an errand of up to three steps, joined by "and" or "then":
+      go to the kitchen and search the coffee tin and the coffee jar
+    He stops early if he finds something, has to ask, or can't reach a thing.
     Deeper in the house, more words get lost (~~~), and he fills in the gaps
     from what's near him, what you last talked about, and habit.
-    Each word costs a second of his battery, and each reply costs {call.seconds_for(:wait)} or more.
+    Each word costs a second of his battery, and each step costs {call.seconds_for(:wait)} or more.
     These are free, and he doesn't hear them: map, help, hang up.
     """
 }

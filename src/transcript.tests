@@ -84,3 +84,23 @@ test "a short call, in full" {
     Lost: 0/4 of your words, and 2/53 of his. He made 0 guesses.
     """)
 }
+
+test "an errand has one bluff, and a guess for each guessed step but none for a walk" {
+  var phone = Call(6)
+  _ = phone.say(line.words_of("lounge"))
+  exchange = phone.say(line.words_of("tidy the hall coat and the coat and loft"))
+  page = of_call(phone)
+  expect page.ends_with("He made 2 guesses.") and page.contains("""
+    2. In the lounge
+    You: tidy the hall coat and [the] coat and loft
+       > He took that to mean "go to the hall".
+       > He guessed "tidy the winter coat", because nothing nearer fitted.
+       > He guessed "tidy the best coat", because he's a creature of habit.
+       > He took that to mean "go to the loft".
+    Dad: Say no more. Back [in] [the] hall.
+    """)
+
+  _ = phone.say(line.words_of("pardon ".repeat(8)))
+  (reply, repeated) = (exchange.reply, phone.exchanges[2].reply)
+  expect repeated.words.map(word => word.text) == reply.words[3..].map(word => word.text)
+}
