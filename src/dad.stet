@@ -195,7 +195,30 @@ pub fn Mind.is_completed_by(self, gist: Gist) -> Bool {
 
 // Whether the word is in this line, or in an earlier part of the same instruction.
 pub fn Mind.has_heard(self, word: Str, heard: Heard) -> Bool {
-  @instruction_so_far(gist_of(heard.words)).words.has(word)
+  spec said = language.usual_words(heard.words)
+
+  // This line always counts, and so do the earlier parts if it's an answer that fits. Nothing else
+  // does, and a new instruction starts afresh.
+  claim if said.has(word) { result }
+  claim if @is_fitting_answer(said) and @words_so_far(said).has(word) { result }
+  claim if result { @words_so_far(said).has(word) }
+
+  gist = gist_of(heard.words)
+  proof meaning.options_are_what_it_could_start(gist, said)
+  proof meaning.plain_order_is_the_meaning(gist, said, @room)
+  proof if @unfinished is some(start) and gist.plain_order(@room) is some(order) {
+    meaning.answers_are_told_from_instructions(gist, said, start.as_asked(), order, @room)
+  }
+
+  prove if @unfinished is some(start) and gist.answers(start.as_asked(), @room) {
+    @could_be_answer(said)
+  }
+
+  prove if @unfinished is some(start) and @could_be_answer(said) and @is_fitting_answer(said) {
+    gist.answers(start.as_asked(), @room)
+  }
+
+  @instruction_so_far(gist).words.has(word)
 }
 
 fn question_about(gist: Gist) -> Question {

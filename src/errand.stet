@@ -4,6 +4,7 @@ import ./dad { Choice, Mind }
 import ./house { Room }
 import ./language { gist_of }
 import ./line { Heard, Word }
+import ./meaning
 
 const max_steps = 3
 
@@ -34,18 +35,69 @@ pub fn Step.is_out_of_reach(self) -> Bool {
 
 // The steps that he would take for a line, if none of them stopped him.
 pub fn plan(mind: Mind, heard: Heard) -> List<Step> {
+  spec said = language.usual_words(heard.words)
+  spec parts = cut_into_steps(mind, heard.words)
+
+  // He never acts on any of a line that has a "don't" or a word that he doesn't know, and never on
+  // any of four steps or more.
+  claim if not meaning.is_usable(said) {
+    result is [only] and only.is_taken_alone() and only.choice is :refrain | :ask(:strange_word(_))
+  } else if parts.size > 3 {
+    result is [only]
+      and only.choice == :ask(:too_much)
+      and only.after == Mind { ..mind, last_verb: none, unfinished: none }
+  }
+
+  // Otherwise he takes each step as he would that line alone, with its verb.
+  claim if meaning.is_usable(said) and parts.size <= 3 {
+    result.size == parts.size and every at, step in result {
+      step.is_taken_alone()
+        and if at == 0 {
+          step.heard.words == parts[0]
+        } else {
+          has_its_verb(step.heard.words, parts[at], result[at - 1])
+        }
+    }
+  }
+
+  // Each step starts where the last left off, and is crackly just if the line was.
+  claim 1 <= result.size <= 3 and every at, step in result {
+    step.before == if at == 0 { mind } else { result[at - 1].after }
+      and step.heard.crackled == heard.crackled
+  }
+
+  // A line of one step is taken just as it was heard.
+  claim if parts.size == 1 { result[0].heard == heard }
+
+  // He never guesses at any step of a whole line.
+  claim if not heard.crackled {
+    every step in result { step.choice is not :guess(_) }
+  }
+
   // A "don't" or a word that he doesn't know stops it all.
   gist = gist_of(heard.words)
   if gist.is_negative or gist.strange_word is not none { return [Step(mind, heard)] }
 
-  parts = cut_into_steps(mind, heard.words)
-  if parts.size > max_steps {
+  lines = cut_into_steps(mind, heard.words)
+  if lines.size > max_steps {
     after = Mind { ..mind, last_verb: none, unfinished: none }
     return [Step { before: mind, heard, choice: :ask(:too_much), after }]
   }
 
   var steps = List<Step>()
-  for words in parts {
+  for at, words in lines {
+    invariant steps.size == at and every done, step in steps {
+      step.is_taken_alone()
+        and step.heard.crackled == heard.crackled
+        and (heard.crackled or step.choice is not :guess(_))
+        and if done == 0 {
+          step.before == mind and step.heard.words == lines[0]
+        } else {
+          step.before == steps[done - 1].after
+            and has_its_verb(step.heard.words, lines[done], steps[done - 1])
+        }
+    }
+
     // He can't tell which step crackled.
     crackled = heard.crackled
     step = match steps.last() {
@@ -59,23 +111,45 @@ pub fn plan(mind: Mind, heard: Heard) -> List<Step> {
   steps
 }
 
+// Whether he chose and remembers just what he would have if the step had been a line of its own.
+spec fn Step.is_taken_alone(self) -> Bool {
+  @choice == @before.choose(@heard) and @after == @before.after(@heard)
+}
+
+// Whether `taken` is these words, after the last step's verb if and only if they need it.
+spec fn has_its_verb(taken: [Word], words: [Word], last: Step) -> Bool {
+  if last.choice.order() is some(order)
+      and order.thing() is not none
+      and meaning.is_thing_with_no_verb(language.usual_words(words)) {
+    taken.size > 0 and order.verb().has_word(taken[0]) and taken[1..] == words
+  } else {
+    taken == words
+  }
+}
+
 // The same, for claims. To them, it's none if the call panics.
 pub fn known_plan(mind: Mind, heard: Heard) -> List<Step>? { plan(mind, heard) }
 
 // A step that has a thing and no verb takes the verb of the one before, if that was about a thing.
 fn with_verb(words: [Word], last: Step) -> List<Word> {
+  claim has_its_verb(result, words, last)
+
   gist = gist_of(words)
   order = last.choice.order() else return words
   if order.thing() is none or not gist.has_thing() or not gist.has_no_verb() { return words }
 
   // "Search" in place of "try" would lose the figure of speech in "... and the best coat on".
-  verb = if last.before.has_heard("try", last.heard) { "try" } else { order.verb().name }
+  is_try = order is :search(_) and last.before.has_heard("try", last.heard)
+  verb = if is_try { "try" } else { order.verb().name }
   [Word(verb)] + words
 }
 
 // The words of each step in a line. A piece that isn't a step joins the one before, or else the
 // first.
 fn cut_into_steps(mind: Mind, words: [Word]) -> List<List<Word>> {
+  // No word is dropped or moved.
+  claim result.size >= 1 and result.flat_map(step => step) == words
+
   var steps = List<List<Word>>(), current = List<Word>(), has_step = false
   for at, piece in pieces_of(words) {
     if is_step(mind, piece, at == 0) {
@@ -92,6 +166,8 @@ fn cut_into_steps(mind: Mind, words: [Word]) -> List<List<Word>> {
 
 // Cuts before each "and" or "then" that has something to follow, so "and then" is one cut.
 fn pieces_of(words: [Word]) -> List<List<Word>> {
+  claim result.flat_map(piece => piece) == words
+
   var pieces = List<List<Word>>(), current = List<Word>()
   for word in words {
     if language.is_joiner(word) and not language.has_only_joiners(current) {

@@ -92,6 +92,13 @@ pub spec fn says(said: [Text], verb: Verb) -> Bool {
   any word in said { verb.has_word(word) or kind_of(word) == :hint(verb) }
 }
 
+// Whether there's a word of a thing's name, and no verb, weak or strong. Small talk isn't a verb.
+pub spec fn is_thing_with_no_verb(said: [Text]) -> Bool {
+  (any word in said { is_name(word) }) and every word in said, verb: Verb {
+    not verb.has_word(word) and (verb == :chat or kind_of(word) != :hint(verb))
+  }
+}
+
 // Whether the words are an instruction in their own right, when he has asked which of `asked` you
 // want. A figure of speech isn't, if it fits, since "room, search the best coat" may follow "in
 // this".
