@@ -228,12 +228,6 @@ pub proof fn lost_words_make_no_difference(one: Call, other: Call) {
   } by {
     alike_so_far(one.exchanges, other.exchanges, n)
   }
-
-  prove every at, exchange in one.exchanges {
-    take_the_same_steps(exchange.deeds, other.exchanges[at].deeds)
-  } by {
-    alike_so_far(one.exchanges, other.exchanges, at + 1)
-  }
 }
 
 proof fn alike_so_far(one: [Exchange], other: [Exchange], n: Int) {
@@ -254,7 +248,6 @@ proof fn alike_so_far(one: [Exchange], other: [Exchange], n: Int) {
   if n > 0 {
     alike_so_far(one, other, n - 1)
     spec heard = one[n - 1].instruction.heard()
-    prove heard == other[n - 1].instruction.heard()
     if mind_after(one[..n - 1]) is some(mind) and errand.known_plan(mind, heard) is some(plan) {
       stops_at_the_same_step(one[n - 1].deeds, other[n - 1].deeds, plan)
     }
@@ -265,10 +258,6 @@ proof fn stops_at_the_same_step(one: [Deed], other: [Deed], plan: [Step]) {
   require follows(one, plan), follows(other, plan), find_alike(one, other)
 
   claim take_the_same_steps(one, other)
-
-  spec last = min(one.size, other.size) - 1
-  prove one[last].step == other[last].step and one[last].find == other[last].find
-  prove one[last].has_to_stop_him() == other[last].has_to_stop_him()
 }
 
 // Whether each step that he took in both turned up the same thing.

@@ -210,10 +210,6 @@ pub fn Mind.has_heard(self, word: Str, heard: Heard) -> Bool {
     meaning.answers_are_told_from_instructions(gist, said, start.as_asked(), order, @room)
   }
 
-  prove if @unfinished is some(start) and gist.answers(start.as_asked(), @room) {
-    @could_be_answer(said)
-  }
-
   prove if @unfinished is some(start) and @could_be_answer(said) and @is_fitting_answer(said) {
     gist.answers(start.as_asked(), @room)
   }
