@@ -164,14 +164,17 @@ fn cut_into_steps(mind: Mind, words: [Word]) -> List<List<Word>> {
   steps
 }
 
-// Cuts before each "and" or "then" that has something to follow, so "and then" is one cut.
+// Cuts before each "and" or "then" that comes after some other word, so "and then" is one cut.
 fn pieces_of(words: [Word]) -> List<List<Word>> {
   claim result.flat_map(piece => piece) == words
 
-  var pieces = List<List<Word>>(), current = List<Word>()
+  var pieces = List<List<Word>>(), current = List<Word>(), has_word = false
   for word in words {
-    if language.is_joiner(word) and not language.has_only_joiners(current) {
-      pieces.push(replace(edit current, []))
+    if language.is_joiner(word) {
+      if has_word { pieces.push(replace(edit current, [])) }
+      has_word = false
+    } else {
+      has_word = has_word or not language.is_punctuation(word)
     }
 
     current.push(word)

@@ -66,10 +66,7 @@ fn bare(word: Str) -> Text {
 
 pub fn is_joiner(word: Word) -> Bool { bare(word) is "and" | "then" }
 
-// Whether there's nothing here but "and", "then" and punctuation.
-pub fn has_only_joiners(words: [Word]) -> Bool {
-  words.all(word => is_joiner(word) or bare(word).is_empty())
-}
+pub fn is_punctuation(word: Word) -> Bool { bare(word).is_empty() }
 
 // The words of a line that matter.
 pub data Gist {

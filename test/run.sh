@@ -40,3 +40,13 @@ seed=$(sed -n 's/^To play this call again, use --seed \([0-9]*\)\.$/\1/p' out)
 "$PROGRAM" --seed 7 < huge > out
 expect_line "His battery won't last that long. Say it in 116 words at most."
 expect_line "You: ��(2J"
+
+# As many words as the battery allows, in sixty steps and then in three.
+yes 'loft and' | head -n 60 | tr '\n' ' ' | "$PROGRAM" --seed 7 > out
+expect_line "Dad: That's too much at once. Three things at most, love."
+{
+  printf 'lounge then study then loft'
+  yes ' and go' | head -n 57 | tr -d '\n'
+  echo ' now'
+} | "$PROGRAM" --seed 7 > out
+expect_line '   > He took that to mean "go to the loft".'
