@@ -25,6 +25,8 @@ pub data Deed { step: Step, find: Find, report: Text, seconds: Seconds }
 pub fn Deed.is_guess(self) -> Bool { @step.choice is :guess(_) }
 
 fn Deed.ends_the_errand(self) -> Bool {
+  claim result == @has_to_stop_him()
+
   @find != :nothing or @step.choice is :ask(_) or @step.is_out_of_reach()
 }
 
@@ -165,7 +167,7 @@ spec fn hunt_after(hunt: Hunt, step: Step) -> Hunt {
 }
 
 // Whether he found, reported and was charged for just what he chose to do, and any walk there.
-spec fn Deed.is_true_to_its_step(self, hunt: Hunt, last_report: Text) -> Bool {
+spec fn Deed.is_true_to_its_step(self, hunt: Hunt, last_report: Str) -> Bool {
   (order, start, here) = (@step.choice.order(), @step.before.room, @step.after.room)
   has_walked = here != start and order is :search(_) | :tidy(_) | :fix(_)
   find: Find = match order {
@@ -190,12 +192,12 @@ spec fn Deed.is_true_to_its_step(self, hunt: Hunt, last_report: Text) -> Bool {
       :remember(thing) => patter.remembering(thing)
       :go(room) if room == start => patter.already_there(room)
       :go(room) => patter.arriving(room)
-      :look => patter.looking(here)
+      :look => patter.looking(start)
       :repeat => last_report
       :read => patter.reading(hunt)
       :wait => patter.waiting
       :tea => patter.making_tea
-      :chat => patter.chatting(here)
+      :chat => patter.chatting(start)
     }
   }
 
@@ -286,8 +288,20 @@ fn full_report(deeds: [Deed], mentions_the_rest: Bool) -> Text {
 }
 
 fn take_steps(plan: [Step], edit hunt: Hunt, last_report: Str) -> List<Deed> {
+  claim if plan.size > 0 { follows(result, plan) }
+  claim every deed in result { deed.is_true_to_its_step(old hunt, last_report) }
+  claim if result.last() is some(last) { hunt == hunt_after(old hunt, last.step) }
+
   var deeds = List<Deed>()
-  for step in plan {
+  for at, step in plan {
+    // A search that finds nothing changes nothing.
+    invariant hunt == old hunt and deeds.size == at and every done, deed in deeds {
+      deed.step == plan[done]
+        and not deed.has_to_stop_him()
+        and deed.is_true_to_its_step(old hunt, last_report)
+        and hunt == hunt_after(old hunt, deed.step)
+    }
+
     deed = take_step(step, edit hunt, last_report)
     deeds.push(deed)
     if deed.ends_the_errand() { break }
@@ -298,6 +312,9 @@ fn take_steps(plan: [Step], edit hunt: Hunt, last_report: Str) -> List<Deed> {
 
 // Has Dad act on his choice, after any walk that it needs.
 fn take_step(step: Step, edit hunt: Hunt, last_report: Str) -> Deed {
+  claim result.step == step and result.is_true_to_its_step(old hunt, last_report)
+  claim hunt == hunt_after(old hunt, step) and (result.find != :nothing or hunt == old hunt)
+
   done = if step.is_out_of_reach() { none } else { step.choice.order() }
   find: Find = if done is :search(thing) { hunt.search(thing) } else { :nothing }
   report = match step.choice {

@@ -19,7 +19,7 @@ pub fn Step.new(before: Mind, heard: Heard) -> Step {
 
 // The room that he walks to first, to get to the thing.
 pub fn Step.walk(self) -> Room? {
-  if @choice.order()?.thing() is not none and @after.room != @before.room {
+  if @choice.order()?.thing_to_reach() is not none and @after.room != @before.room {
     @after.room
   } else {
     none
@@ -111,6 +111,9 @@ pub fn plan(mind: Mind, heard: Heard) -> List<Step> {
   steps
 }
 
+// The same, for claims. To them, it's none if the call panics.
+pub fn known_plan(mind: Mind, heard: Heard) -> List<Step>? { plan(mind, heard) }
+
 // Whether he chose and remembers just what he would have if the step had been a line of its own.
 spec fn Step.is_taken_alone(self) -> Bool {
   @choice == @before.choose(@heard) and @after == @before.after(@heard)
@@ -126,9 +129,6 @@ spec fn has_its_verb(taken: [Word], words: [Word], last: Step) -> Bool {
     taken == words
   }
 }
-
-// The same, for claims. To them, it's none if the call panics.
-pub fn known_plan(mind: Mind, heard: Heard) -> List<Step>? { plan(mind, heard) }
 
 // A step that has a thing and no verb takes the verb of the one before, if that was about a thing.
 fn with_verb(words: [Word], last: Step) -> List<Word> {
