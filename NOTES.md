@@ -1,9 +1,9 @@
 # Notes
 
 ## Open questions about the spec
-- Should "try the winter coat and the best coat on" stop him before the first coat? Rule 7 has him
-  search it, since that step is "try the winter coat", and he asks only at the second. Rule 2 could be
-  read as wanting the question first.
+- Should "no, search the other one" work too? The ticket lets off only a "no" just before "the other
+  one". Anywhere else it still means "wait", so he says that you've lost him, as he does for "no, search
+  the best coat".
 
 ## Rules that must always hold
 1. Dad's choice depends only on the words that reached him and what he knows, which includes what he
@@ -22,6 +22,8 @@
 7. An errand heard whole does just what its steps would do if each were heard whole in turn, with its
    verb, up to where he stops.
 8. He never goes on past a find, a question or a thing that he can't reach.
+9. Searching "the other one" finds just what searching the partner by name would.
+10. The rules for "other" make no difference to a call in which you never say it.
 
 ## Other rules
 - The phone's base is in the hall, where no word is lost. Elsewhere the chance is 1% for each metre
@@ -59,6 +61,17 @@
   "Say that again" repeats all of it but the bluff.
 - An errand is one entry in the transcript, with a row for each walk and step that he took, and then
   "He left the rest." if he did, even for the passport. Each guessed step counts as one guess.
+- "Other" counts as both words of a name: that of the partner of the last thing that he set out to
+  search, tidy, fix or remember, even if he guessed it or couldn't reach it. A thing that he only asked
+  about, was told to leave alone or left with the rest of an errand doesn't count. "The other tin" after
+  a coat contradicts itself.
+- "Other" takes the verb of that last thing if he heard no verb, weak or strong, in the line or in the
+  earlier parts of an instruction that it fits. That isn't a guess, even if the line crackled. If the
+  partner doesn't fit his question, it starts a new instruction, as its name would.
+- A "no" makes no difference if only "no", "the", "Dad" or "love" comes between it and "other".
+- If there's no last thing, "other" gets "The other what, love?", even if the line crackled or has a
+  name too. A "don't" or an unknown word comes first. It's a question about a thing, and he keeps all of
+  the instruction so far but its adjectives, so "search the other tin" and then "the coffee one" add up.
 - After "don't", "not" or "never", he does nothing on that turn. If that word is lost, he does the
   rest.
 - If a word that he doesn't know reaches him, he asks about it and does nothing, whether or not the
@@ -93,6 +106,8 @@
   one". It doesn't if it comes after the verb and the thing doesn't, as when "the top drawer" is
   followed by "tidy the living room" or "what's in the room?".
 - He has no fixed list of sentences, and no more figures of speech are to be added to those above.
+  Each step is judged by itself, so "try the winter coat and the best coat on" searches the first coat
+  before he asks.
 - While he's asking about a thing, "describe it" and "what is in it?" mean that thing, and get the
   reply that they would with its name.
 - If a line crackles while he has a question open, and what's left fits the question, he guesses one
