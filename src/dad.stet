@@ -2,7 +2,7 @@
 part dad_promises
 
 import ./house { Room, Thing }
-import ./language { Gist, gist_of }
+import ./language { Gist, gist_of_usual }
 import ./line { Heard }
 import ./meaning { is_figure_of_speech, means }
 import ./orders { Order, Verb }
@@ -14,6 +14,7 @@ pub data Mind {
   room: Room = :hall,
   topics: List<Thing> = [],  // the things mentioned lately, newest first
   last_verb: Verb? = none,   // what he did on the turn before
+  last_job: Order? = none,   // the last thing that he set out to search, tidy, fix or remember
   done: List<Order> = [],
   unfinished: Gist? = none,  // the instruction so far, while he asks for the rest
 }
@@ -55,7 +56,7 @@ pub table habit(thing: Thing) -> Verb {
 }
 
 pub fn Mind.choose(self, heard: Heard) -> Choice {
-  spec said = language.usual_words(heard.words)
+  spec said = @spell_out(heard)
 
   // He obeys the order that the words mean, and no other, unless they could answer his question.
   claim if not @could_be_answer(said) {
@@ -115,7 +116,7 @@ pub fn Mind.choose(self, heard: Heard) -> Choice {
     }
   }
 
-  gist = gist_of(heard.words)
+  gist = @gist_of(heard)
   proof meaning.plain_order_is_the_meaning(gist, said, @room)
   prove every order: Order { gist.allows(order) == meaning.agrees_with(said, order) }
   proof if @unfinished is some(start) and gist.plain_order(@room) is some(order) {
@@ -181,6 +182,19 @@ pub spec fn Mind.is_scrap_of_answer(self, said: [Text]) -> Bool {
   @is_fitting_answer(said) and every order: Order { not means(said, order, @room) }
 }
 
+// The line in his usual words, with the name of the thing that "other" stands for in its place.
+pub fn Mind.spell_out(self, heard: Heard) -> List<Text> {
+  said = language.usual_words(heard.words)
+  partner = @last_job?.thing()?.partner() else return said
+  said.flat_map(word => name_for(word, partner))
+}
+
+fn name_for(word: Str, partner: Thing) -> List<Text> {
+  if word == "other" { [partner.adjective, partner.noun] } else { [word] }
+}
+
+fn Mind.gist_of(self, heard: Heard) -> Gist { gist_of_usual(@spell_out(heard)) }
+
 // An answer is read together with the words that he asked about, and any other line by itself.
 fn Mind.instruction_so_far(self, gist: Gist) -> Gist {
   start = @unfinished?.as_asked() else return gist
@@ -195,7 +209,7 @@ pub fn Mind.is_completed_by(self, gist: Gist) -> Bool {
 
 // Whether the word is in this line, or in an earlier part of the same instruction.
 pub fn Mind.has_heard(self, word: Str, heard: Heard) -> Bool {
-  spec said = language.usual_words(heard.words)
+  spec said = @spell_out(heard)
 
   // This line always counts, and so do the earlier parts if it's an answer that fits. Nothing else
   // does, and a new instruction starts afresh.
@@ -203,7 +217,7 @@ pub fn Mind.has_heard(self, word: Str, heard: Heard) -> Bool {
   claim if @is_fitting_answer(said) and @words_so_far(said).has(word) { result }
   claim if result { @words_so_far(said).has(word) }
 
-  gist = gist_of(heard.words)
+  gist = @gist_of(heard)
   proof meaning.options_are_what_it_could_start(gist, said)
   proof meaning.plain_order_is_the_meaning(gist, said, @room)
   proof if @unfinished is some(start) and gist.plain_order(@room) is some(order) {
@@ -321,7 +335,7 @@ pub fn Mind.listen(edit self, heard: Heard) -> Choice {
   claim if result is :ask(:which(options)) {
     @unfinished is some(start)
       and start.options() == options
-      and start == (old self).instruction_so_far(gist_of(heard.words))
+      and start == (old self).instruction_so_far((old self).gist_of(heard))
   } else if result.order() == :repeat {
     @unfinished == old @unfinished
   } else {
@@ -329,7 +343,7 @@ pub fn Mind.listen(edit self, heard: Heard) -> Choice {
   }
 
   choice = @choose(heard)
-  gist = @instruction_so_far(gist_of(heard.words))
+  gist = @instruction_so_far(@gist_of(heard))
   if choice is :ask(:which(_)) {
     @unfinished = gist
   } else if choice.order() != :repeat {
@@ -341,6 +355,7 @@ pub fn Mind.listen(edit self, heard: Heard) -> Choice {
   // Even a thing that he's told to leave alone sticks in his mind.
   for thing in Thing.all.filter(thing => gist.names(thing)) { bring_up(edit @topics, thing) }
   order = choice.order() else return choice
+  if order.thing() is not none { @last_job = order }
   if order.thing_to_reach()?.room is some(room) and room != @room and gist.words.has(room.name) {
     @carry_out(:go(room))
   }

@@ -594,3 +594,50 @@ test "he doesn't walk to remember a thing, to ask, or for a name from another in
 
   expect room_after(parts.split('|').list()) == :hall
 }
+
+test "other is the partner of the last thing, whatever he set out to do to it" {
+  thing = each(Thing.all)
+  for job in orders.all.filter(order => order.thing() == thing) {
+    for name in ["the other one", "the other {thing.noun}", "OTHER!", "other other one one"] {
+      expect choice_after([job.title(), "search {name}"]) == :obey(:search(thing.partner()))
+    }
+  }
+}
+
+test "only a thing that he sets out to do something to changes what other means" {
+  between = each(
+    "look around",
+    "loft",
+    "make some tea",
+    "what?",
+    "the coffee tin",
+    "search the tin",
+    "don't search the coffee tin",
+    "burn the coffee tin",
+    "try the coffee tin on",
+  )
+
+  expect choice_after(["search the winter coat", between, "fix the other one"])
+    == :obey(:fix(:best_coat))
+}
+
+test "other can answer his question, and is asked about if it goes against the line" {
+  expect choice_after(["fix the winter coat", "tidy the coat", "the other one"])
+    == :obey(:tidy(:best_coat))
+
+  for text in [
+    "search the other tin",
+    "search the other winter coat",
+    "search the other room",
+    "search the other one in the loft",
+    "read the other note",
+    "try the other one on",
+  ] {
+    expect (text, choice_after(["search the winter coat", text])) == (text, :ask(:muddle))
+  }
+}
+
+test "a partner that he's told to leave alone sticks in his mind, as its name would" {
+  expect choice_after(["loft", "search the big trunk", "not the other one", "search ~"])
+    == guessed(:search(:small_trunk), :heard, :conversation)
+}

@@ -45,7 +45,7 @@ pub proof fn say_that_again_is_always_obeyed(mind: Mind, heard: Heard) {
 pub data Turn { mind: Mind, heard: Heard, said: List<Text>, choice: Choice, next: Mind }
 
 pub fn Mind.turn(self, heard: Heard) -> Turn? {
-  said = language.usual_words(heard.words)
+  said = @spell_out(heard)
   Turn { mind: self, heard, said, choice: @choose(heard), next: try @after(heard) }
 }
 
@@ -106,9 +106,9 @@ proof fn fitting_answer_is_taken(turn: Turn, start: Gist) {
   require turn.is_real(), turn.mind.unfinished == start
   require turn.mind.could_be_answer(turn.said), turn.mind.is_fitting_answer(turn.said)
 
-  claim gist_of(turn.heard.words).answers(start.as_asked(), turn.mind.room)
+  claim gist_of_usual(turn.said).answers(start.as_asked(), turn.mind.room)
 
-  spec gist = gist_of(turn.heard.words)
+  spec gist = gist_of_usual(turn.said)
   meaning.options_are_what_it_could_start(gist, turn.said)
   meaning.plain_order_is_the_meaning(gist, turn.said, turn.mind.room)
   if gist.plain_order(turn.mind.room) is some(order) {
@@ -220,7 +220,7 @@ proof fn answer_is_kept(turn: Turn, start: Gist, kept: [Text]) {
 
   claim turn.next.is_asking_about(kept + turn.said) and turn.next.room == turn.mind.room
 
-  spec gist = gist_of(turn.heard.words)
+  spec gist = gist_of_usual(turn.said)
   fitting_answer_is_taken(turn, start)
   meaning.gists_add_up(start.as_asked(), kept, gist, turn.said)
   meaning.plain_order_is_the_meaning(gist.after(start.as_asked()), kept + turn.said, turn.mind.room)

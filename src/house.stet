@@ -67,6 +67,16 @@ pub fn Thing.title(self) -> Text { "{@adjective} {@noun}" }
 
 pub fn Thing.is_called(self, word: Str) -> Bool { word == @adjective or word == @noun }
 
+pub fn Thing.partner(self) -> Thing {
+  // Things come in pairs, so it's the only other one with this noun.
+  claim every other: Thing { (other == result) == (other != self and other.noun == @noun) }
+
+  Thing.all.first_where(other => other != self and other.noun == @noun)
+    else panic("things come in pairs")
+}
+
+expect Thing.biscuit_tin.partner() == :coffee_tin
+expect Thing.all.all(thing => thing.partner().partner() == thing)
 expect Room.hall.loss() == 0
 expect Room.cellar.loss() == 49
 

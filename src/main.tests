@@ -436,3 +436,15 @@ test "the errand that help shows is one that he carries out" with scenarios {
     _ = last_reply(6, [errand], [to_kitchen, in_coffee_tin, in_coffee_jar], 98)
   })
 }
+
+const in_winter_coat = "He took that to mean \"search the winter coat\"."
+
+test "told to search the other one, he searches the last thing's partner" (seed: u16)
+    with scenarios {
+  with_game(() => {
+    expect last_reply(seed, ["tidy the best coat", "search the other one"], [in_winter_coat], 101)
+      .starts_with("Nothing in the winter coat")
+    expect output_of("search the winter coat\nnot the other one", seed)
+      .contains(hall_reply("Right you are, I won't. So what DO you want me to do?", 106))
+  })
+}
