@@ -27,8 +27,9 @@ pub type Choice =
 
 pub type Question =
   | strange_word(Text)
-  | muddle    // the words go against each other, or aren't in a sense that he knows
-  | too_much  // more steps than he can take at once
+  | muddle      // the words go against each other, or aren't in a sense that he knows
+  | too_much    // more steps than he can take at once
+  | other_what  // "the other one", before there has been a thing
   | which(List<Order>)
 
 pub data Guess { order: Order, verb_from: Source, target_from: Source }
@@ -125,6 +126,7 @@ pub fn Mind.choose(self, heard: Heard) -> Choice {
 
   if gist.is_negative { return :refrain }
   if gist.strange_word is some(word) { return :ask(:strange_word(word)) }
+  if gist.keywords.has("other") { return :ask(:other_what) }
 
   instruction = @instruction_so_far(gist)
   proof if @unfinished is some(start) and @could_be_answer(said) {
@@ -346,6 +348,8 @@ pub fn Mind.listen(edit self, heard: Heard) -> Choice {
   gist = @instruction_so_far(@gist_of(heard))
   if choice is :ask(:which(_)) {
     @unfinished = gist
+  } else if choice == :ask(:other_what) {
+    @unfinished = gist.without_adjectives()
   } else if choice.order() != :repeat {
     @unfinished = none
   }

@@ -641,3 +641,44 @@ test "a partner that he's told to leave alone sticks in his mind, as its name wo
   expect choice_after(["loft", "search the big trunk", "not the other one", "search ~"])
     == guessed(:search(:small_trunk), :heard, :conversation)
 }
+
+test "until there has been a thing, he asks about other, and never guesses or goes by a name" {
+  opening = each(openings)
+  for text in [
+    "other",
+    "the other tin",
+    "search the other one",
+    "~ other ~",
+    "search the other best coat",
+    "go to the other room",
+  ] {
+    expect (text, choice_after([opening, text])) == (text, :ask(:other_what))
+  }
+
+  expect choice_after([opening, "not the other one"]) == :refrain
+  expect choice_after([opening, "other than that"]) == :ask(:strange_word("than"))
+}
+
+test "he keeps the verb, noun and room for the answer to that" {
+  parts = each(
+    "fix the other one|the coffee tin",
+    "fix|the other one|the coffee tin",
+    "the other one|the coffee tin|fix it",
+    "fix the other one|what?|the other one|the tin|the coffee one",
+    "fix the other tin|the coffee one",
+    "the biscuit tin|fix the other one|the coffee one",
+  )
+
+  expect choice_after(parts.split('|').list()) == :obey(:fix(:coffee_tin))
+  expect room_after(["fix the other one in the kitchen", "the coffee tin"]) == :kitchen
+  expect choice_after(["tidy the other one", "~ ~ coat"]).order() == :tidy(:best_coat)
+}
+
+test "it's a question about a thing, so the answer isn't taken for another instruction" {
+  start = each("the other one", "try the other one")
+  for answer in ["the one in the kitchen", "the kettle", "the note"] {
+    expect (answer, choice_after([start, answer]).order()) == (answer, none)
+  }
+
+  for order in orders.all { expect choice_after([start, order.title()]) == :obey(order) }
+}

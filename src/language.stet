@@ -6,8 +6,8 @@ import ./meaning
 import ./orders { Order, Verb }
 
 // Words that make no difference to an instruction that has its verb and names a thing. One that
-// could, such as "out", "from", "other" or "under", mustn't be added, because Dad would then
-// misinterpret a line that he heard whole.
+// could, such as "out", "from" or "under", mustn't be added, because Dad would then misinterpret a
+// line that he heard whole.
 const fillers: [Str] = [
   "a", "about", "again", "an", "and", "around", "at", "back", "can", "carefully", "could", "cup",
   "dad", "do", "does", "down", "downstairs", "for", "have", "here", "i", "in", "inside", "into",
@@ -82,6 +82,7 @@ fn is_keyword(word: Str) -> Bool {
   Verb.all.any(verb => verb.has_word(word))
     or Room.from_name(word) is not none
     or Thing.all.any(thing => thing.is_called(word))
+    or word == "other"
 }
 
 // Whether the word makes an instruction of "the note" or "the kettle", as "on" does in "kettle on".
@@ -207,11 +208,23 @@ pub fn Gist.after(self, start: Gist) -> Gist {
   }
 }
 
-// Whether the word could be part of an instruction to do this.
+// "The other tin" says which tin, so no adjective is settled while he asks what that means.
+pub fn Gist.without_adjectives(self) -> Gist {
+  Gist {
+    ..self,
+    keywords: @keywords.filter(word => not is_adjective(word)),
+    words: @words.filter(word => not is_adjective(word)),
+  }
+}
+
+fn is_adjective(word: Str) -> Bool { Thing.all.any(thing => thing.adjective == word) }
+
+// Whether the word could be part of an instruction to do this. Until it's spelled out, "other"
+// could be any thing.
 pub fn belongs_to(word: Str, order: Order) -> Bool {
   order.verb().has_word(word)
     or (order.room() is some(room) and room.name == word)
-    or (order.thing() is some(thing) and thing.is_called(word))
+    or (order.thing() is some(thing) and (thing.is_called(word) or word == "other"))
 }
 
 // Whether the order goes against none of the keywords.

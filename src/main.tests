@@ -448,3 +448,12 @@ test "told to search the other one, he searches the last thing's partner" (seed:
       .contains(hall_reply("Right you are, I won't. So what DO you want me to do?", 106))
   })
 }
+
+test "with no thing yet, he asks the other what, and keeps the verb" (seed: u16) with scenarios {
+  with_game(() => {
+    expect last_reply(seed, ["the other one"], [had_to_ask], 114) == "The other what, love?"
+    expect last_reply(seed, ["search the other one"], [had_to_ask], 113) == "The other what, love?"
+    expect last_reply(seed, ["search the other one", "the best coat"], [in_best_coat], 107)
+      == best_coat_searched
+  })
+}

@@ -28,6 +28,7 @@ pub fn asking(question: Question) -> Text {
       "What do you mean, \"{word}\"? Keep it simple: a room to go to, or a thing to search."
     :muddle => "You've lost me. One thing at a time, love."
     :too_much => "That's too much at once. Three things at most, love."
+    :other_what => "The other what, love?"
     :which(options) => asking_which(options)
   }
 }
