@@ -184,11 +184,17 @@ pub spec fn Mind.is_scrap_of_answer(self, said: [Text]) -> Bool {
   @is_fitting_answer(said) and every order: Order { not means(said, order, @room) }
 }
 
-// The line in his usual words, with the name of the thing that "other" stands for in its place.
+// The line in his usual words, with the name and any verb that "other" stands for.
 pub fn Mind.spell_out(self, heard: Heard) -> List<Text> {
   said = language.usual_words(heard.words)
-  partner = @last_job?.thing()?.partner() else return said
-  said.flat_map(word => name_for(word, partner))
+  if not said.has("other") { return said }
+  job = @last_job else return said
+  partner = job.thing()?.partner() else return said
+  named = said.flat_map(word => name_for(word, partner))
+
+  // With a verb, it's a whole new instruction, so it has to bring any earlier parts along.
+  so_far = @instruction_so_far(gist_of_usual(named)).words
+  if gist_of_usual(so_far).has_no_verb() { [Text(job.verb().name)] + so_far } else { named }
 }
 
 fn name_for(word: Str, partner: Thing) -> List<Text> {

@@ -627,6 +627,8 @@ test "other can answer his question, and is asked about if it goes against the l
 
   for text in [
     "search the other tin",
+    "the other tin",
+    "the other room",
     "search the other winter coat",
     "search the other room",
     "search the other one in the loft",
@@ -681,4 +683,32 @@ test "it's a question about a thing, so the answer isn't taken for another instr
   }
 
   for order in orders.all { expect choice_after([start, order.title()]) == :obey(order) }
+}
+
+test "with no verb, he does to the partner what he set out to do to the last thing" {
+  thing = each(Thing.all)
+  for job in orders.all.filter(order => order.thing() == thing) {
+    by_name = choice_after(["{job.verb().name} the {thing.partner().title()}"])
+    for text in ["the other one", "the other {thing.noun}", "other", "~ other ~", "other, love"] {
+      expect (text, choice_after([job.title(), "loft", text])) == (text, by_name)
+    }
+  }
+}
+
+test "a weak verb is a verb, and he doesn't swap it for the last one" {
+  expect choice_after(["tidy the winter coat", "find the other one"]) == :obey(:search(:best_coat))
+  expect choice_after(["tidy the winter coat", "go to the other one"])
+    == choice_after(["go to the best coat"])
+}
+
+test "the earlier parts of an instruction still count when other brings the verb" {
+  lines = ["search the coffee tin", "the tin in the kitchen", "the other one"]
+  expect choice_after(lines) == :obey(:search(:biscuit_tin)) and room_after(lines) == :kitchen
+  expect choice_after(["search the top drawer", "the bottom of the drawer", "the other one"])
+    == :ask(:muddle)
+}
+
+test "if the partner doesn't fit his question, it starts a new instruction" {
+  lines = ["tidy the coffee tin", "search the drawer in the lounge", "the other one"]
+  expect choice_after(lines) == :obey(:tidy(:biscuit_tin)) and room_after(lines) == :hall
 }

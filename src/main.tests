@@ -457,3 +457,51 @@ test "with no thing yet, he asks the other what, and keeps the verb" (seed: u16)
       == best_coat_searched
   })
 }
+
+test "the other one goes back and forth between a pair" (seed: u16) with scenarios {
+  with_game(() => {
+    lines = ["search the winter coat", "the other one", "the other one"]
+    expect last_reply(seed, lines[..2], [in_best_coat], 107) == best_coat_searched
+    expect last_reply(seed, lines, [in_winter_coat], 101).starts_with("Nothing in the winter coat")
+  })
+}
+
+test "other works with the noun, alone, and after a turn that has no thing" (seed: u16)
+    with scenarios {
+  (text, battery) =
+    each(("the other coat", 107), ("other", 109), ("look around\nthe other one", 102))
+  with_game(() => {
+    expect last_reply(seed, ["search the winter coat", text], [in_best_coat], battery)
+      == best_coat_searched
+  })
+}
+
+test "the other one puts a wrong guess right, and isn't a guess itself" with scenarios {
+  with_game(() => {
+    lines = ["kitchen", "search the coffee tin", "the other one"]
+    expect last_reply(20, lines, [in_coffee_tin], 103).starts_with(note_found)
+
+    output = output_of(lines.join("\n"), 20)
+    expect output.contains("search the [coffee] tin > He guessed \"search the biscuit tin\"")
+    expect output.contains("You: the other one >") and output.contains("He made 1 guess.")
+  })
+}
+
+test "after a chore, the other one gets the same chore" (seed: u16) with scenarios {
+  with_game(() => {
+    tidied = "He took that to mean \"tidy the winter coat\"."
+    expect last_reply(seed, ["tidy the best coat", "the other one"], [tidied], 97)
+      .starts_with("I've tidied the winter coat.")
+  })
+}
+
+test "he walks to the other one only if he hears its room's name" (seed: u16) with scenarios {
+  with_game(() => {
+    in_biscuit_tin = "He took that to mean \"search the biscuit tin\"."
+    expect last_reply(seed, ["search the coffee tin", "the other one"], [in_biscuit_tin], 107)
+      == "The biscuit tin is in the kitchen, and I'm in the hall. Get me there first."
+
+    lines = ["search the coffee tin", "the other one in the kitchen"]
+    expect last_reply(seed, lines, [to_kitchen, in_biscuit_tin], 101).starts_with(kitchen_reached)
+  })
+}
