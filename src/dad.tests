@@ -712,3 +712,17 @@ test "if the partner doesn't fit his question, it starts a new instruction" {
   lines = ["tidy the coffee tin", "search the drawer in the lounge", "the other one"]
   expect choice_after(lines) == :obey(:tidy(:biscuit_tin)) and room_after(lines) == :hall
 }
+
+test "a no just before the other one makes no difference" {
+  opening = each("wait", "tidy", "fix the winter coat")
+  for no in ["no,", "No, Dad,", "no no", "NO - love -"] {
+    for text in ["the other one", "the other coat", "other", "the the other other one ~"] {
+      expect (no, choice_after([opening, "{no} {text}"])) == (no, choice_after([opening, text]))
+    }
+  }
+}
+
+test "any other no still tells him to wait, which goes against the rest" {
+  text = each("no need for the other one", "the other one? no", "no, search the other one")
+  expect choice_after(["search the winter coat", text]) == :ask(:muddle)
+}

@@ -125,7 +125,7 @@ pub fn gist_of_usual(said: [Text]) -> Gist {
 
 // The line in Dad's own words, each of which means the same wherever it comes.
 pub fn usual_words(words: [Word]) -> List<Text> {
-  // Unless it's all a puzzled noise, each word keeps its place, and only four depend on the
+  // Unless it's all a puzzled noise, each word keeps its place, and only five depend on the
   // words around them.
   spec typed = words.map(word => bare(word)).filter(word => not word.is_empty())
   claim if is_puzzled_noise(typed) {
@@ -138,6 +138,7 @@ pub fn usual_words(words: [Word]) -> List<Text> {
           and any next in typed[at + 1..] { pointer(next) == :inside })
         or (word == "say" and result[at] == "whats" and typed[at + 1..].has("whats"))
         or (word is "you" | "hear" and result[at] == "hello" and typed[at + 1..].has("me"))
+        or (word == "no" and result[at] == "ok" and typed[at + 1..].has("other"))
     }
   }
 
@@ -163,6 +164,7 @@ fn word_in_context(words: [Text], at: Size) -> Text {
     "look" if points_inside(rest) => "search"
     "say" if rest.first_where(next => next != word) == "whats" => "whats"  // "Say what's in it"
     "you" | "hear" if checks_the_line(words, at) => "hello"
+    "no" if starts_with_other(rest) => "ok"
     else => usual_word(word)
   }
 }
@@ -173,6 +175,11 @@ fn checks_the_line(words: [Text], at: Size) -> Bool {
   from_hear.first() == "hear"
     and after_any(from_hear, "hear").first() == "me"
     and words[..at].last_where(word => word is not "you" | "hear") is not "cant" | "didnt"
+}
+
+// True of what follows the "no" in "no, Dad, the other one", with any word repeated.
+fn starts_with_other(words: [Text]) -> Bool {
+  words.first_where(word => word is not "no" | "the" | "dad" | "love") == "other"
 }
 
 fn after_any(words: [Text], skipped: Str) -> [Text] {

@@ -466,10 +466,14 @@ test "the other one goes back and forth between a pair" (seed: u16) with scenari
   })
 }
 
-test "other works with the noun, alone, and after a turn that has no thing" (seed: u16)
+test "other works after no, with the noun, alone, and after a turn with no thing" (seed: u16)
     with scenarios {
-  (text, battery) =
-    each(("the other coat", 107), ("other", 109), ("look around\nthe other one", 102))
+  (text, battery) = each(
+    ("no, the other one", 106),
+    ("the other coat", 107),
+    ("other", 109),
+    ("look around\nthe other one", 102),
+  )
   with_game(() => {
     expect last_reply(seed, ["search the winter coat", text], [in_best_coat], battery)
       == best_coat_searched
