@@ -199,7 +199,7 @@ fn Place.thing(self, trail: Trail) -> Thing {
   }
 }
 
-type Wording = room | look | read | vague | no_verb | search | tidy | fix | remember
+type Wording = room | look | read | vague | no_verb | other | search | tidy | fix | remember
 
 data Leg { wording: Wording, place: Place, names_the_room: Bool }
 
@@ -214,6 +214,7 @@ fn Leg.text(self, trail: Trail) -> Text {
     :read => "read the note"
     :vague => "search {thing.noun}{room}"
     :no_verb => "{thing.title()}{room}"
+    :other => "the other one{room}"
     :search | :tidy | :fix | :remember => "{@wording.name} {thing.title()}{room}"
   }
 }
@@ -232,6 +233,7 @@ test "an errand does what its steps would do in turn, up to where he stops" (
   }
 
   var twin = copy call, reports = List<Text>(), seconds = 0, verb = ""
+  var job = "search"  // what he did to the last thing
   for leg in legs {
     text = if leg.wording == :no_verb { "{verb} {leg.text(trail)}" } else { leg.text(trail) }
     twin.battery = full_battery
@@ -239,13 +241,19 @@ test "an errand does what its steps would do in turn, up to where he stops" (
     reports.push(report)
     seconds += full_battery - twin.battery - text.words().count()
 
-    signs = ["note in the", "A key!", "strongbox", "Get me there", "Which one", "want doing"]
+    signs = [
+      "note in the", "A key!", "strongbox", "Get me there", "Which one", "want doing", "other what",
+      "lost me",
+    ]
     if signs.any(sign => report.contains(sign)) { break }
     verb = match leg.wording {
       :room | :look | :read => ""
       :no_verb => verb
+      :other => job
       else => leg.wording.name
     }
+
+    if not verb.is_empty() { job = verb }
   }
 
   is_cut_short = reports.size < legs.size
@@ -279,4 +287,11 @@ test "he goes on after remembering a thing that's in another room" {
   var call = Call(3)
   expect call.tell("remember the big trunk and go to the loft").choices()
     == [:obey(:remember(:big_trunk)), :obey(:go(:loft))]
+}
+
+test "a thing that he leaves with the rest of an errand isn't the last thing" {
+  var call = Call(3)
+  expect call.tell("fix the big trunk and search the best coat").has_left_the_rest
+  _ = call.tell("tidy the best coat then hall then hall then hall")
+  expect call.tell("the other one").choices() == [:obey(:fix(:small_trunk))]
 }

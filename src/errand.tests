@@ -117,3 +117,12 @@ test "a don't or a strange word comes before there being too much" {
   expect choices([], "hall then loft then cellar then study then shed")
     == [:ask(:strange_word("shed"))]
 }
+
+test "the other one is a step, and follows the last thing of the steps before it" {
+  expect_cuts([], "search the winter coat|and the other one|then no, other")
+  expect choices([], "fix the winter coat and the other one then no, other")
+    == [:obey(:fix(:winter_coat)), :obey(:fix(:best_coat)), :obey(:fix(:winter_coat))]
+  expect choices(["fix the best coat"], "tidy the big trunk then loft then the other one")
+    == [:obey(:tidy(:big_trunk)), :obey(:go(:loft)), :obey(:tidy(:small_trunk))]
+  expect choices([], "try the winter coat and the other one on")[1] == :ask(:muddle)
+}

@@ -243,9 +243,9 @@ pub fn Gist.has_verb(self, verb: Verb) -> Bool {
 
 pub fn Gist.has_room(self, room: Room) -> Bool { @keywords.has(room.name) }
 
-// Whether there's a word of any thing's name.
+// Whether there's a word of any thing's name, or "other", which counts as one.
 pub fn Gist.has_thing(self) -> Bool {
-  Thing.all.any(thing => @keywords.any(word => thing.is_called(word)))
+  @keywords.has("other") or Thing.all.any(thing => @keywords.any(word => thing.is_called(word)))
 }
 
 // Whether there's no verb at all, even a weak one. "Love" and "thanks" aren't verbs.

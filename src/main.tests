@@ -509,3 +509,13 @@ test "he walks to the other one only if he hears its room's name" (seed: u16) wi
     expect last_reply(seed, lines, [to_kitchen, in_biscuit_tin], 101).starts_with(kitchen_reached)
   })
 }
+
+test "the other one can be a step of an errand" (seed: u16) with scenarios {
+  with_game(() => {
+    errand = "search the winter coat and the other one then lounge"
+    expect last_reply(seed, [errand], [in_winter_coat, in_best_coat, to_lounge], 101)
+      .contains("{best_coat_searched} I'm in the lounge.")
+    expect last_reply(seed, ["the other one then lounge"], [had_to_ask, rest_left], 112)
+      == "The other what, love? I'll leave the rest."
+  })
+}
