@@ -519,3 +519,11 @@ test "the other one can be a step of an errand" (seed: u16) with scenarios {
       == "The other what, love? I'll leave the rest."
   })
 }
+
+test "help shows the other one, in words that he obeys" (seed: u16) with scenarios {
+  (text, battery) = each(("no, the other one", 106), ("search the other tin", 106))
+  with_game(() => {
+    expect output_of("help\n").count(text) == 2
+    _ = last_reply(seed, ["search the biscuit tin", text], [in_coffee_tin], battery)
+  })
+}

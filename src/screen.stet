@@ -23,6 +23,8 @@ pub fn help() -> Text {
     Type what you say to Dad, such as:
       go to the kitchen        search the coffee tin    remember the big trunk
       read the note            say that again           look around
+    If he picks the wrong one of a pair, such as the two tins, put him right:
+      no, the other one        search the other tin
     Or send him on an errand of up to three steps, joined by "and" or "then":
       go to the kitchen and search the coffee tin and the coffee jar
     He stops early if he finds something, has to ask, or can't reach a thing.
