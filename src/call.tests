@@ -295,3 +295,38 @@ test "a thing that he leaves with the rest of an errand isn't the last thing" {
   _ = call.tell("tidy the best coat then hall then hall then hall")
   expect call.tell("the other one").choices() == [:obey(:fix(:small_trunk))]
 }
+
+// The thing that he last set out to do something to, by the record of the call.
+fn Call.last_thing(self) -> Thing? {
+  choices = @exchanges.flat_map(exchange => exchange.choices())
+  choices.filter_map(choice => choice.order()?.thing()).last()
+}
+
+// The earlier lines lose words as usual, so he has often guessed, or has a question open.
+test "searching the other one does just what searching the partner by name would" (
+  seed: Int,
+  beside: Place,
+  legs: Legs,
+  count: u8,
+  names_the_room: Bool,
+) {
+  var call = Call(seed)
+  trail = call.hunt.trail
+  _ = call.tell("remember the {beside.thing(trail).partner().title()}")
+  for leg in legs.first_items(count % 4) {
+    if call.ending() is none { _ = call.tell(leg.text(trail)) }
+  }
+
+  if call.ending() is not none { return }
+  last = call.last_thing() else panic("he has remembered one")
+  [partner] = Thing.all.filter(thing => thing.noun == last.noun and thing != last)
+    else panic("things come in pairs")
+  room = if names_the_room { "in the {partner.room.name}" } else { "" }
+
+  var twin = copy call
+  by_name = twin.tell_whole("search the {partner.title()} {room}")
+  by_other = call.tell_whole("search the other one {room}")
+  expect by_other.choices() == [:obey(:search(partner))]
+  expect said(by_other.reply) == said(by_name.reply)
+  expect (call.hunt, call.mind, call.battery) == (twin.hunt, twin.mind, twin.battery)
+}

@@ -726,3 +726,15 @@ test "any other no still tells him to wait, which goes against the rest" {
   text = each("no need for the other one", "the other one? no", "no, search the other one")
   expect choice_after(["search the winter coat", text]) == :ask(:muddle)
 }
+
+test "the last thing makes no difference to a line that has no other" (
+  conversation: Conversation,
+  scrap: Scrap,
+  job: Order?,
+) {
+  var mind = mind_after(conversation)
+  var twin = Mind { ..mind, last_job: job }
+  heard = Heard { words: fragment(scrap.phrase.text(), scrap.mask), crackled: scrap.crackled }
+  expect mind.listen(heard) == twin.listen(heard)
+  expect Mind { ..mind, last_job: none } == Mind { ..twin, last_job: none }
+}

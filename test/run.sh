@@ -50,3 +50,13 @@ expect_line "Dad: That's too much at once. Three things at most, love."
   echo ' now'
 } | "$PROGRAM" --seed 7 > out
 expect_line '   > He took that to mean "go to the loft".'
+
+# As many of "no" and "other" as the battery allows, with a megabyte of punctuation on one.
+{
+  echo 'search the winter coat'
+  yes 'no other' | head -n 56 | tr '\n' ' '
+  printf other
+  head -c 1000000 /dev/zero | tr '\0' '!'
+  echo
+} | "$PROGRAM" --seed 7 > out
+expect_line '   > He took that to mean "search the best coat".'
