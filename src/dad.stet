@@ -59,8 +59,13 @@ pub table habit(thing: Thing) -> Verb {
 pub fn Mind.choose(self, heard: Heard) -> Choice {
   spec said = @spell_out(heard)
 
+  // He asks about an "other" that stands for nothing, unless a "don't" or a strange word comes
+  // first.
+  claim (result == :ask(:other_what)) == (said.has("other") and meaning.is_usable(said))
+  claim if said.has("other") { result.order() is none }
+
   // He obeys the order that the words mean, and no other, unless they could answer his question.
-  claim if not @could_be_answer(said) {
+  claim if not said.has("other") and not @could_be_answer(said) {
     every order: Order {
       if means(said, order, @room) {
         result == response(order, said, heard.crackled)
@@ -71,7 +76,7 @@ pub fn Mind.choose(self, heard: Heard) -> Choice {
   }
 
   // If they could, he obeys what they mean after the words that he asked about, and nothing else.
-  claim if @could_be_answer(said) and @unfinished is some(start) {
+  claim if not said.has("other") and @could_be_answer(said) and @unfinished is some(start) {
     every earlier: List<Text>, order: Order {
       if meaning.sums_up(start.as_asked(), earlier) and meaning.is_usable(earlier) {
         if means(earlier + said, order, @room) {
@@ -186,25 +191,92 @@ pub spec fn Mind.is_scrap_of_answer(self, said: [Text]) -> Bool {
 
 // The line in his usual words, with the name and any verb that "other" stands for.
 pub fn Mind.spell_out(self, heard: Heard) -> List<Text> {
+  spec usual = language.usual_words(heard.words)
+
+  // No word but "other" is ever dropped, and a line without it is left as it is.
+  claim every word in usual { word == "other" or result.has(word) }
+  claim if not usual.has("other") or @last_job?.thing() is none { result == usual }
+
+  // Otherwise he adds the partner's name, and the last job's verb only if you gave none.
+  claim if usual.has("other") and @last_job is some(job) and job.thing() is some(last) {
+    result.has(last.partner().adjective)
+      and result.has(last.partner().noun)
+      and (result.has(job.verb().name)
+        or @unfinished is not none
+        or not meaning.lacks_a_verb(usual))
+      and every word in result {
+        (usual.has(word) and word != "other")
+          or last.partner().is_called(word)
+          or (meaning.lacks_a_verb(usual)
+            and (word == job.verb().name or (@unfinished is some(start) and start.words.has(word))))
+      }
+  }
+
   said = language.usual_words(heard.words)
   if not said.has("other") { return said }
   job = @last_job else return said
   partner = job.thing()?.partner() else return said
-  named = said.flat_map(word => name_for(word, partner))
+  named = with_name(said, partner)
 
   // With a verb, it's a whole new instruction, so it has to bring any earlier parts along.
   so_far = @instruction_so_far(gist_of_usual(named)).words
+  prove every word in named { so_far.has(word) }
+  prove every verb: Verb {
+    not verb.has_word(partner.adjective) and not verb.has_word(partner.noun)
+  }
+
+  prove language.kind_of(partner.adjective) == :keyword
+    and language.kind_of(partner.noun) == :keyword
+  prove language.kind_of("other") == :keyword and every verb: Verb { not verb.has_word("other") }
+  prove meaning.lacks_a_verb(named) == meaning.lacks_a_verb(said)
+  prove if meaning.lacks_a_verb(so_far) { meaning.lacks_a_verb(named) }
+  proof meaning.gist_shows_what_is_missing(gist_of_usual(so_far), so_far)
   if gist_of_usual(so_far).has_no_verb() { [Text(job.verb().name)] + so_far } else { named }
 }
 
-fn name_for(word: Str, partner: Thing) -> List<Text> {
-  if word == "other" { [partner.adjective, partner.noun] } else { [word] }
+// Puts both words of the thing's name in place of each "other".
+fn with_name(said: [Text], thing: Thing) -> List<Text> {
+  claim every word in said {
+    if word == "other" {
+      result.has(thing.adjective) and result.has(thing.noun)
+    } else {
+      result.has(word)
+    }
+  }
+
+  claim every word in result {
+    thing.is_called(word) or (word != "other" and said.has(word))
+  }
+
+  var named = List<Text>()
+  for at, word in said {
+    invariant every done in said[..at] {
+      if done == "other" {
+        named.has(thing.adjective) and named.has(thing.noun)
+      } else {
+        named.has(done)
+      }
+    }
+
+    invariant every kept in named {
+      thing.is_called(kept) or (kept != "other" and said.has(kept))
+    }
+
+    if word == "other" { named.append([thing.adjective, thing.noun]) } else { named.push(word) }
+  }
+
+  named
 }
 
 fn Mind.gist_of(self, heard: Heard) -> Gist { gist_of_usual(@spell_out(heard)) }
 
 // An answer is read together with the words that he asked about, and any other line by itself.
 fn Mind.instruction_so_far(self, gist: Gist) -> Gist {
+  claim every word in gist.words { result.words.has(word) }
+  claim every word in result.words {
+    gist.words.has(word) or (@unfinished is some(start) and start.words.has(word))
+  }
+
   start = @unfinished?.as_asked() else return gist
   if gist.answers(start, @room) { gist.after(start) } else { gist }
 }
@@ -338,12 +410,20 @@ pub fn Mind.listen(edit self, heard: Heard) -> Choice {
         or (order == :go(@room) and @room != old @room and result.order() != :tea))
   }
 
+  // Whatever he sets out to do to a thing is his last job, and nothing else changes that.
+  claim @last_job == match result.order() {
+    :search(_) | :tidy(_) | :fix(_) | :remember(_) => result.order()
+    else => old @last_job
+  }
+
   // He remembers exactly what he has asked about, even if he repeats the question, and forgets it
   // when he does anything else.
   claim if result is :ask(:which(options)) {
     @unfinished is some(start)
       and start.options() == options
       and start == (old self).instruction_so_far((old self).gist_of(heard))
+  } else if result == :ask(:other_what) {
+    @unfinished == (old self).instruction_so_far((old self).gist_of(heard)).without_adjectives()
   } else if result.order() == :repeat {
     @unfinished == old @unfinished
   } else {

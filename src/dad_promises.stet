@@ -41,6 +41,100 @@ pub proof fn say_that_again_is_always_obeyed(mind: Mind, heard: Heard) {
   prove not mind.could_be_answer(said)
 }
 
+// Whatever else is in the line or lost from it, he acts on "other" only by doing something to the
+// last thing's partner.
+pub proof fn other_is_only_ever_the_partner(mind: Mind, heard: Heard, order: Order) {
+  require language.usual_words(heard.words).has("other"), mind.choose(heard).order() == order
+
+  claim mind.last_job?.thing() is some(last)
+    and order.thing() is some(thing)
+    and thing != last
+    and thing.noun == last.noun
+
+  if mind.last_job?.thing() is some(last) {
+    meaning.whole_name_is_one_thing(mind.spell_out(heard), last.partner(), order)
+  }
+}
+
+// In a line without "other", it makes no difference what his last job was.
+pub proof fn last_job_matters_only_to_other(mind: Mind, heard: Heard, job: Order?) {
+  require not language.usual_words(heard.words).has("other")
+
+  claim Mind { ..mind, last_job: job }.choose(heard) == mind.choose(heard)
+}
+
+// It goes just as it does by name, whatever he has asked, and whether or not the line crackled.
+pub proof fn search_the_other_one_is_always_obeyed(mind: Mind, heard: Heard, last: Thing) {
+  spec usual = language.usual_words(heard.words)
+
+  require mind.last_job?.thing() == last
+  require usual is ["search", "the", "other", "one"] | ["search", "other"]
+    or usual == ["search", "the", "other", last.noun]
+    or usual == ["search", "the", last.partner().adjective, last.noun]
+
+  // He hears no room's name, so he stays where he is.
+  claim if mind.spell_out(heard) returns _ {
+    mind.choose(heard) == :obey(:search(last.partner()))
+      and not mind.has_heard(last.partner().room.name, heard)
+  }
+
+  spec said = mind.spell_out(heard)
+  prove Verb.search.has_word(usual[0])
+  prove not meaning.lacks_a_verb(usual)
+  if mind.spell_out(heard) returns _ {
+    prove said.has("search")
+      and said.has(last.partner().adjective)
+      and said.has(last.partner().noun)
+    prove every word in said {
+      word is "search" | "the" | "one" or last.partner().is_called(word)
+    }
+
+    verb_and_name_are_obeyed(mind, heard, :search(last.partner()), last.partner())
+    prove not said.has(last.partner().room.name)
+  }
+}
+
+// This supposes that he has no question open, since an earlier part could have a verb of its own.
+pub proof fn the_other_one_gets_the_last_verb(mind: Mind, heard: Heard, job: Order, last: Thing) {
+  spec usual = language.usual_words(heard.words)
+
+  require mind.last_job == job, job.thing() == last, mind.unfinished is none
+  require usual.has("other"),
+    every word in usual { word is "ok" | "the" | "other" | "one" or word == last.noun }
+
+  claim mind.choose(heard) is :obey(order)
+    and order.verb() == job.verb()
+    and order.thing() == last.partner()
+
+  spec said = mind.spell_out(heard)
+  prove language.kind_of("ok") == :filler
+    and language.kind_of("the") == :filler
+    and language.kind_of("one") == :filler
+  prove language.kind_of("other") == :keyword and language.kind_of(last.noun) == :keyword
+  prove every verb: Verb { not verb.has_word(last.noun) }
+  prove meaning.lacks_a_verb(usual)
+  prove said.has(job.verb().name)
+  prove every word in said {
+    word == job.verb().name or word is "ok" | "the" | "one" or last.partner().is_called(word)
+  }
+
+  verb_and_name_are_obeyed(mind, heard, meaning.done_to(job, last.partner()), last.partner())
+}
+
+proof fn verb_and_name_are_obeyed(mind: Mind, heard: Heard, order: Order, thing: Thing) {
+  spec said = mind.spell_out(heard)
+
+  require order.thing() == thing
+  require said.has(order.verb().name), said.has(thing.adjective), said.has(thing.noun)
+  require every word in said {
+    word == order.verb().name or word is "ok" | "the" | "one" or thing.is_called(word)
+  }
+
+  claim mind.choose(heard) == :obey(order) and not mind.could_be_answer(said)
+
+  meaning.verb_and_name_are_plain(said, order, thing, mind.room)
+}
+
 // One line of a conversation, as he heard it and in his usual words, and what came of it.
 pub data Turn { mind: Mind, heard: Heard, said: List<Text>, choice: Choice, next: Mind }
 
@@ -161,7 +255,7 @@ proof fn rest_adds_up(turns: [Turn], at: Int, earlier: [Text], rest: [Text], ord
   require 1 <= at < turns.size,
     is_question_and_answer(turns),
     turns[at].mind.is_asking_about(earlier)
-  require rest == turns[at..].flat_map(turn => turn.said)
+  require rest == turns[at..].flat_map(turn => turn.said), not rest.has("other")
   require means(earlier + rest, order, turns[at].mind.room)
   require not is_figure_of_speech(turns[turns.size - 1].words_so_far(), order)
   require earlier.size + rest.size + 2 * (turns.size - at) <= Size.max_items()
@@ -231,10 +325,13 @@ proof fn last_part_completes_it(turn: Turn, start: Gist, kept: [Text], order: Or
     meaning.sums_up(start.as_asked(), kept),
     meaning.is_usable(kept)
   require turn.is_real(), turn.mind.could_be_answer(turn.said)
-  require means(kept + turn.said, order, turn.mind.room)
+  require means(kept + turn.said, order, turn.mind.room), not turn.said.has("other")
   require not is_figure_of_speech(turn.words_so_far(), order)
 
   claim turn.choice == :obey(order)
+
+  prove turn.said == turn.mind.spell_out(turn.heard) and turn.choice == turn.mind.choose(turn.heard)
+  prove turn.choice == response(order, start.words + turn.said, turn.heard.crackled)
 }
 
 proof fn scraps_are_read_with_the_question(mind: Mind, gist: Gist, said: [Text]) {

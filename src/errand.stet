@@ -12,6 +12,8 @@ const max_steps = 3
 pub data Step { before: Mind, heard: Heard, choice: Choice, after: Mind }
 
 pub fn Step.new(before: Mind, heard: Heard) -> Step {
+  claim if not heard.crackled { result.choice is not :guess(_) }
+
   var after = copy before
   choice = after.listen(heard)
   Step { before, heard, choice, after }
@@ -135,6 +137,7 @@ fn with_verb(words: [Word], last: Step) -> List<Word> {
   claim has_its_verb(result, words, last)
 
   gist = gist_of(words)
+  proof meaning.gist_shows_what_is_missing(gist, language.usual_words(words))
   order = last.choice.order() else return words
   if order.thing() is none or not gist.has_thing() or not gist.has_no_verb() { return words }
 

@@ -131,15 +131,7 @@ pub fn usual_words(words: [Word]) -> List<Text> {
   claim if is_puzzled_noise(typed) {
     result == ["repeat"]
   } else {
-    result.size == typed.size and every at, word in typed {
-      result[at] == usual_word(word)
-        or (word == "look"
-          and result[at] == "search"
-          and any next in typed[at + 1..] { pointer(next) == :inside })
-        or (word == "say" and result[at] == "whats" and typed[at + 1..].has("whats"))
-        or (word is "you" | "hear" and result[at] == "hello" and typed[at + 1..].has("me"))
-        or (word == "no" and result[at] == "ok" and typed[at + 1..].has("other"))
-    }
+    result.size == typed.size and every at in 0..typed.size { stands_for(result[at], typed, at) }
   }
 
   // A "don't" is never dropped, and never made up.
@@ -152,6 +144,18 @@ pub fn usual_words(words: [Word]) -> List<Text> {
   List.filled_by(bare_words.size, at => word_in_context(bare_words, at))
 }
 
+// Whether he may take the word at this position for `usual`.
+spec fn stands_for(usual: Str, typed: [Text], at: Int) -> Bool {
+  word = typed.get(at) else return false
+  usual == usual_word(word)
+    or (word == "look"
+      and usual == "search"
+      and any next in typed[at + 1..] { pointer(next) == :inside })
+    or (word == "say" and usual == "whats" and typed[at + 1..].has("whats"))
+    or (word is "you" | "hear" and usual == "hello" and typed[at + 1..].has("me"))
+    or (word == "no" and usual == "ok" and typed[at + 1..].has("other"))
+}
+
 // These mean "repeat" only when they're all that's said.
 fn is_puzzled_noise(words: [Text]) -> Bool {
   words.filter(word => word is not "dad" | "love") is ["again" | "what" | "sorry" | "eh"]
@@ -159,6 +163,8 @@ fn is_puzzled_noise(words: [Text]) -> Bool {
 }
 
 fn word_in_context(words: [Text], at: Size) -> Text {
+  claim stands_for(result, words, at)
+
   (word, rest) = (words[at], words[at + 1..])
   match word {
     "look" if points_inside(rest) => "search"
@@ -179,6 +185,8 @@ fn checks_the_line(words: [Text], at: Size) -> Bool {
 
 // True of what follows the "no" in "no, Dad, the other one", with any word repeated.
 fn starts_with_other(words: [Text]) -> Bool {
+  claim if result { words.has("other") }
+
   words.first_where(word => word is not "no" | "the" | "dad" | "love") == "other"
 }
 

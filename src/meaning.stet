@@ -92,10 +92,14 @@ pub spec fn says(said: [Text], verb: Verb) -> Bool {
   any word in said { verb.has_word(word) or kind_of(word) == :hint(verb) }
 }
 
-// Whether there's "other" or a word of a thing's name, and no verb, weak or strong. Small talk
-// isn't a verb.
+// Whether there's "other" or a word of a thing's name, and no verb.
 pub spec fn is_thing_with_no_verb(said: [Text]) -> Bool {
-  (any word in said { word == "other" or is_name(word) }) and every word in said, verb: Verb {
+  (any word in said { word == "other" or is_name(word) }) and lacks_a_verb(said)
+}
+
+// Whether there's no verb, weak or strong. Small talk isn't a verb.
+pub spec fn lacks_a_verb(said: [Text]) -> Bool {
+  every word in said, verb: Verb {
     not verb.has_word(word) and (verb == :chat or kind_of(word) != :hint(verb))
   }
 }

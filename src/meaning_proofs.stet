@@ -101,6 +101,22 @@ pub proof fn options_are_what_it_could_start(gist: Gist, said: [Text]) {
   }
 }
 
+pub proof fn gist_shows_what_is_missing(gist: Gist, said: [Text]) {
+  require sums_up(gist, said)
+
+  claim gist.has_no_verb() == lacks_a_verb(said)
+  claim gist.has_thing() == any word in said { word == "other" or is_name(word) }
+
+  prove kind_of("other") == :keyword
+  prove every word in said, verb: Verb {
+    if verb.has_word(word) { kind_of(word) == :keyword }
+  }
+
+  prove every word in said, thing: Thing {
+    if thing.is_called(word) { kind_of(word) == :keyword }
+  }
+}
+
 pub proof fn gists_add_up(start: Gist, earlier: [Text], gist: Gist, said: [Text]) {
   require sums_up(start, earlier), is_usable(earlier), sums_up(gist, said)
 
@@ -177,12 +193,52 @@ proof fn only_one_thing_agrees(said: [Text], option: Order, thing: Thing, order:
   if order.thing() is some(other) { prove could_start(said, done_to(option, other)) }
 }
 
-spec fn done_to(order: Order, thing: Thing) -> Order {
+pub spec fn done_to(order: Order, thing: Thing) -> Order {
   match order {
     :search(_) => :search(thing)
     :tidy(_) => :tidy(thing)
     :fix(_) => :fix(thing)
     else => :remember(thing)
+  }
+}
+
+pub proof fn whole_name_is_one_thing(said: [Text], thing: Thing, order: Order) {
+  require said.has(thing.adjective), said.has(thing.noun), agrees_with(said, order)
+
+  claim order.thing() == thing
+
+  prove kind_of(thing.adjective) == :keyword and kind_of(thing.noun) == :keyword
+
+  names_are_only_names(thing.adjective, thing, order)
+  names_are_only_names(thing.noun, thing, order)
+}
+
+// A verb and a whole name mean just one order, and these small words make no figure of speech.
+pub proof fn verb_and_name_are_plain(said: [Text], order: Order, thing: Thing, room: Room) {
+  require order.thing() == thing
+  require said.has(order.verb().name), said.has(thing.adjective), said.has(thing.noun)
+  require every word in said {
+    word == order.verb().name or word is "ok" | "the" | "one" or thing.is_called(word)
+  }
+
+  claim means(said, order, room) and not is_figure_of_speech(said, order) and not said.has("other")
+
+  prove kind_of("ok") == :filler and kind_of("the") == :filler and kind_of("one") == :filler
+  prove order.verb().has_word(order.verb().name)
+  prove every word in said { kind_of(word) == :filler or belongs_to(word, order) }
+  prove every word in said { kind_of(word) is :filler | :keyword }
+  prove not thing.is_called("of")
+    and not thing.is_called("room")
+    and not thing.is_called("on")
+    and not thing.is_called("other")
+  prove not said.has("of") and not said.has("room") and not said.has("on")
+  prove every word in said { not Verb.go.has_word(word) }
+  prove gives(said, order)
+  prove every other: Order {
+    if gives(said, other) { other == order }
+  } by {
+    whole_name_is_one_thing(said, thing, other)
+    one_verb_to_a_thing(said, order, other)
   }
 }
 
