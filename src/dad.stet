@@ -249,19 +249,7 @@ fn with_name(said: [Text], thing: Thing) -> List<Text> {
   }
 
   var named = List<Text>()
-  for at, word in said {
-    invariant every done in said[..at] {
-      if done == "other" {
-        named.has(thing.adjective) and named.has(thing.noun)
-      } else {
-        named.has(done)
-      }
-    }
-
-    invariant every kept in named {
-      thing.is_called(kept) or (kept != "other" and said.has(kept))
-    }
-
+  for word in said {
     if word == "other" { named.append([thing.adjective, thing.noun]) } else { named.push(word) }
   }
 

@@ -80,11 +80,7 @@ pub proof fn search_the_other_one_is_always_obeyed(mind: Mind, heard: Heard, las
 
   spec said = mind.spell_out(heard)
   prove Verb.search.has_word(usual[0])
-  prove not meaning.lacks_a_verb(usual)
   if mind.spell_out(heard) returns _ {
-    prove said.has("search")
-      and said.has(last.partner().adjective)
-      and said.has(last.partner().noun)
     prove every word in said {
       word is "search" | "the" | "one" or last.partner().is_called(word)
     }
@@ -330,7 +326,6 @@ proof fn last_part_completes_it(turn: Turn, start: Gist, kept: [Text], order: Or
 
   claim turn.choice == :obey(order)
 
-  prove turn.said == turn.mind.spell_out(turn.heard) and turn.choice == turn.mind.choose(turn.heard)
   prove turn.choice == response(order, start.words + turn.said, turn.heard.crackled)
 }
 

@@ -227,13 +227,7 @@ pub proof fn verb_and_name_are_plain(said: [Text], order: Order, thing: Thing, r
   prove order.verb().has_word(order.verb().name)
   prove every word in said { kind_of(word) == :filler or belongs_to(word, order) }
   prove every word in said { kind_of(word) is :filler | :keyword }
-  prove not thing.is_called("of")
-    and not thing.is_called("room")
-    and not thing.is_called("on")
-    and not thing.is_called("other")
-  prove not said.has("of") and not said.has("room") and not said.has("on")
   prove every word in said { not Verb.go.has_word(word) }
-  prove gives(said, order)
   prove every other: Order {
     if gives(said, other) { other == order }
   } by {
