@@ -12,6 +12,7 @@ const max_steps = 3
 pub data Step { before: Mind, heard: Heard, choice: Choice, after: Mind }
 
 pub fn Step.new(before: Mind, heard: Heard) -> Step {
+  claim result.before == before and result.heard == heard and result.is_taken_alone()
   claim if not heard.crackled { result.choice is not :guess(_) }
 
   var after = copy before

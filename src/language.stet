@@ -107,7 +107,11 @@ pub fn kind_of(word: Str) -> Kind {
   if fillers.has(word) { :filler } else { :strange }
 }
 
-pub fn gist_of(words: [Word]) -> Gist { gist_of_usual(usual_words(words)) }
+pub fn gist_of(words: [Word]) -> Gist {
+  claim meaning.is_gist_of_line(result, usual_words(words))
+
+  gist_of_usual(usual_words(words))
+}
 
 // The same, for a line that's in his usual words already.
 pub fn gist_of_usual(said: [Text]) -> Gist {
