@@ -27,7 +27,11 @@ pub fn Room.is_next_to(self, other: Room) -> Bool {
   @reached_from == other or other.reached_from == self
 }
 
-pub fn Room.things(self) -> List<Thing> { Thing.all.filter(thing => thing.room == self) }
+pub fn Room.things(self) -> List<Thing> {
+  claim every thing: Thing { result.has(thing) == (thing.room == self) }
+
+  Thing.all.filter(thing => thing.room == self)
+}
 
 // Names and contents share their words on purpose, so that one lost word leaves a real doubt.
 pub table Thing  | room: Room | adjective: Str | noun: Str  | contents: Str {

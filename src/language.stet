@@ -415,5 +415,11 @@ pub fn Gist.answers(self, start: Gist, room: Room) -> Bool {
 fn Gist.is_bare_object(self) -> Bool { not @words.any(is_verb_for_object) }
 
 fn has_each(asked: [Order], things: [Thing]) -> Bool {
+  claim result == every thing: Thing {
+    if things.has(thing) {
+      any order in asked { order.thing() == thing }
+    }
+  }
+
   things.all(thing => asked.any(order => order.thing() == thing))
 }
