@@ -527,3 +527,24 @@ test "help shows the other one, in words that he obeys" (seed: u16) with scenari
     _ = last_reply(seed, ["search the biscuit tin", text], [in_coffee_tin], battery)
   })
 }
+
+const lost_me = "You've lost me. One thing at a time, love."
+
+test "an answer that goes on to another verb loses him" (seed: u16) with scenarios {
+  with_game(() => {
+    lines = ["go to the kitchen", "search the tin", "the coffee tin, then tidy up"]
+    expect last_reply(7, lines, [had_to_ask], 98) == lost_me
+    expect last_reply(seed, ["search the coat", "the best one and remember it"], [had_to_ask], 105)
+      == lost_me
+  })
+}
+
+test "an answer can repeat his verb, or be a change of mind" (seed: u16) with scenarios {
+  with_game(() => {
+    tidied = "He took that to mean \"tidy the best coat\"."
+    _ = last_reply(seed, ["search the coat", "the best one and look inside"], [in_best_coat], 105)
+    _ = last_reply(seed, ["search the coat", "tidy the best one"], [tidied], 102)
+    _ = last_reply(seed, ["search the coat", "right then, tidy the best one"], [tidied], 100)
+    _ = last_reply(seed, ["search the coat", "go and tidy the best one"], [tidied], 100)
+  })
+}
