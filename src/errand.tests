@@ -1,3 +1,4 @@
+import ./house { Thing }
 import ./line
 import ./orders { Order }
 
@@ -125,4 +126,77 @@ test "the other one is a step, and follows the last thing of the steps before it
   expect choices(["fix the best coat"], "tidy the big trunk then loft then the other one")
     == [:obey(:tidy(:big_trunk)), :obey(:go(:loft)), :obey(:tidy(:small_trunk))]
   expect choices([], "try the winter coat and the other one on")[1] == :ask(:muddle)
+}
+
+// Wordings of a search or a chore, and words that could follow one without being a step.
+const verbs: [Str] = [
+  "search", "look in", "try", "find", "what's in", "what's on", "tidy", "go and mend", "remember",
+]
+
+const afterthoughts: [Str] = [
+  "tidy up",
+  "go and fix it",
+  "remember it",
+  "have a look",
+  "look inside",
+  "find it",
+  "say what's in it",
+  "come back",
+  "wait",
+  "make some tea",
+  "say that again",
+  "thanks",
+  "come back and sort it",
+  "find it and tidy it",
+]
+
+// Ways to give a thing a verb, with a | between lines. V is the verb, A is the thing's adjective, N
+// is its noun and P is its partner's name.
+const ways: [Str] = [
+  "V the A N",
+  "V the N|the A one",
+  "V the N|right then, the A N",
+  "V|the A N",
+  "V|the N|A",
+  "the A N|V it",
+  "V the other one|the A N",
+  "V the P|the other one",
+]
+
+fn filled_in(way: Str, verb: Str, thing: Thing) -> Text {
+  named = way.replace("A", thing.adjective).replace("N", thing.noun)
+  named.replace("P", thing.partner().title()).replace("V", verb)
+}
+
+// What he chooses at the last step of the last line.
+fn last_choice(lines: Str) -> Choice {
+  texts = lines.split('|').list()
+  choices(texts[..texts.size - 1], texts[texts.size - 1]).last() else panic("there's always a step")
+}
+
+test "however a thing got its verb, what follows an and or then never replaces it" (
+  thing: Thing,
+  is_then: Bool,
+) {
+  set_time_limit(120s)
+  for way in ways {
+    for verb in verbs {
+      lines = filled_in(way, verb, thing)
+      :obey(given) = last_choice(lines) else panic("he didn't obey {lines}")
+      for afterthought in afterthoughts {
+        rest = "{if is_then { ", then" } else { " and" }} {afterthought}"
+        choice = last_choice(lines + rest)
+        expect (lines + rest, choice.order() else given) == (lines + rest, given)
+
+        // He asks just when he would if it were all in one line.
+        in_one_line = last_choice(filled_in("V the A N", verb, thing) + rest)
+        expect (lines + rest, choice) == (lines + rest, in_one_line)
+      }
+    }
+  }
+}
+
+test "an answer that's only part of the name keeps his verb too" {
+  answer = each("the tin", "coffee", "the one in the kitchen", "kitchen")
+  expect last_choice("search|{answer}, then tidy up") == :ask(:muddle)
 }
