@@ -4,6 +4,8 @@
 - Should "no, search the other one" work too? The ticket lets off only a "no" just before "the other
   one". Anywhere else it still means "wait", so he says that you've lost him, as he does for "no, search
   the best coat".
+- Should "find the best coat and tidy it" just tidy it? "Find the best coat" is a search, and rule 11
+  says that a later verb never silently replaces one, so he says that you've lost him.
 
 ## Rules that must always hold
 1. Dad's choice depends only on the words that reached him and what he knows, which includes what he
@@ -24,6 +26,8 @@
 8. He never goes on past a find, a question or a thing that he can't reach.
 9. Searching "the other one" finds just what searching the partner by name would.
 10. The rules for "other" make no difference to a call in which you never say it.
+11. With no word lost, a verb after "and" or "then" never silently replaces the search or chore that
+    you gave a thing before it.
 
 ## Other rules
 - The phone's base is in the hall, where no word is lost. Elsewhere the chance is 1% for each metre
@@ -48,6 +52,10 @@
   passed on as "try".
 - He takes one instruction to a step. If he hears two, he asks for one thing at a time, though a weak
   verb gives way, so "search the best coat and come back" is a search.
+- Once a thing has its verb, he reads what follows an "and" or "then" as if you had said that verb
+  outright. It may have come from his question, from "other", or from a weak verb such as "find". So
+  after "search the tin", "the coffee tin, then tidy up" loses him. A verb that comes before the name, as
+  in "right then, tidy the coffee tin", is a change of mind.
 - To search, tidy or fix a thing in another room, he walks there first if he heard the room's name in
   that instruction or its earlier parts, even if he's guessing. A name in another step doesn't count,
   nor does one in an unfinished instruction that a whole one replaced. Without it, he says "Get me there

@@ -3,7 +3,7 @@ part dad_promises
 
 import ./house { Room, Thing }
 import ./language { Gist, gist_of_usual }
-import ./line { Heard }
+import ./line { Heard, Word }
 import ./meaning { is_figure_of_speech, means }
 import ./orders { Order, Verb }
 
@@ -273,6 +273,18 @@ fn Mind.instruction_so_far(self, gist: Gist) -> Gist {
 pub fn Mind.is_completed_by(self, gist: Gist) -> Bool {
   start = @unfinished?.as_asked() else return false
   gist.answers(start, @room) and gist.after(start).plain_order(@room) is not none
+}
+
+// What he would have been told to do to a thing if the line ended here, even if he'd still have to
+// ask which. Words such as "right" tell him nothing, whatever he has asked.
+pub fn Mind.verb_for_thing(self, words: [Word]) -> Verb? {
+  gist = @gist_of(Heard { words, crackled: false })
+  if gist.keywords.is_empty() and not gist.has_verb(:search) { return none }
+  instruction = @instruction_so_far(gist)
+  options = instruction.options()
+  verb = try options.first()?.verb()
+  is_settled = options.all(order => order.thing() is not none and order.verb() == verb)
+  if is_settled and instruction.has_name() { verb } else { none }
 }
 
 // Whether the word is in this line, or in an earlier part of the same instruction.

@@ -5,6 +5,7 @@ import ./house { Room }
 import ./language { gist_of }
 import ./line { Heard, Word }
 import ./meaning
+import ./orders { Verb }
 
 const max_steps = 3
 
@@ -56,7 +57,7 @@ pub fn plan(mind: Mind, heard: Heard) -> List<Step> {
     result.size == parts.size and every at, step in result {
       step.is_taken_alone()
         and if at == 0 {
-          step.heard.words == parts[0]
+          keeps_its_verb(step.heard.words, parts[0], mind)
         } else {
           has_its_verb(step.heard.words, parts[at], result[at - 1])
         }
@@ -69,8 +70,8 @@ pub fn plan(mind: Mind, heard: Heard) -> List<Step> {
       and step.heard.crackled == heard.crackled
   }
 
-  // A line of one step is taken just as it was heard.
-  claim if parts.size == 1 { result[0].heard == heard }
+  // A line with no "and" or "then" is taken just as it was heard.
+  claim if has_no_joiner(heard.words) { result is [only] and only.heard == heard }
 
   // He never guesses at any step of a whole line.
   claim if not heard.crackled {
@@ -94,7 +95,7 @@ pub fn plan(mind: Mind, heard: Heard) -> List<Step> {
         and step.heard.crackled == heard.crackled
         and (heard.crackled or step.choice is not :guess(_))
         and if done == 0 {
-          step.before == mind and step.heard.words == lines[0]
+          step.before == mind and keeps_its_verb(step.heard.words, lines[0], mind)
         } else {
           step.before == steps[done - 1].after
             and has_its_verb(step.heard.words, lines[done], steps[done - 1])
@@ -105,7 +106,7 @@ pub fn plan(mind: Mind, heard: Heard) -> List<Step> {
     crackled = heard.crackled
     step = match steps.last() {
       some(last) => Step(last.after, Heard { words: with_verb(words, last), crackled })
-      none => Step(mind, Heard { words, crackled })
+      none => Step(mind, Heard { words: with_verb_kept(words, mind), crackled })
     }
 
     steps.push(step)
@@ -116,6 +117,10 @@ pub fn plan(mind: Mind, heard: Heard) -> List<Step> {
 
 // The same, for claims. To them, it's none if the call panics.
 pub fn known_plan(mind: Mind, heard: Heard) -> List<Step>? { plan(mind, heard) }
+
+spec fn has_no_joiner(words: [Word]) -> Bool {
+  every word in words { not language.is_joiner(word) }
+}
 
 // Whether he chose and remembers just what he would have if the step had been a line of its own.
 spec fn Step.is_taken_alone(self) -> Bool {
@@ -129,7 +134,15 @@ spec fn has_its_verb(taken: [Word], words: [Word], last: Step) -> Bool {
       and meaning.is_thing_with_no_verb(language.usual_words(words)) {
     taken.size > 0 and order.verb().has_word(taken[0]) and taken[1..] == words
   } else {
-    taken == words
+    keeps_its_verb(taken, words, last.after)
+  }
+}
+
+// Whether `taken` is these words, after any verb that would otherwise be lost.
+spec fn keeps_its_verb(taken: [Word], words: [Word], mind: Mind) -> Bool {
+  match verb_at_risk(mind, words) {
+    some(verb) => taken.size > 0 and verb.has_word(taken[0]) and taken[1..] == words
+    none => taken == words
   }
 }
 
@@ -139,8 +152,10 @@ fn with_verb(words: [Word], last: Step) -> List<Word> {
 
   gist = gist_of(words)
   proof meaning.gist_shows_what_is_missing(gist, language.usual_words(words))
-  order = last.choice.order() else return words
-  if order.thing() is none or not gist.has_thing() or not gist.has_no_verb() { return words }
+  order = last.choice.order() else return with_verb_kept(words, last.after)
+  if order.thing() is none or not gist.has_thing() or not gist.has_no_verb() {
+    return with_verb_kept(words, last.after)
+  }
 
   // "Search" in place of "try" would lose the figure of speech in "... and the best coat on".
   is_try = order is :search(_) and last.before.has_heard("try", last.heard)
@@ -148,11 +163,37 @@ fn with_verb(words: [Word], last: Step) -> List<Word> {
   [Word(verb)] + words
 }
 
+// Spells out a verb that's at risk, so that he hears both it and the one that would replace it.
+fn with_verb_kept(words: [Word], mind: Mind) -> List<Word> {
+  claim keeps_its_verb(result, words, mind)
+
+  verb = verb_at_risk(mind, words) else return words
+  [Word(verb.name)] + words
+}
+
+// The verb that a thing has before an "and" or "then", if it wouldn't have it by the end. That can
+// happen to one from his question or from "other", and to a weak one such as "find".
+fn verb_at_risk(mind: Mind, words: [Word]) -> Verb? {
+  claim if has_no_joiner(words) { result is none }
+
+  pieces = pieces_of(words)
+  var so_far = List<Word>()
+  for piece in pieces[..pieces.size - 1] {
+    so_far.extend(piece)
+    if mind.verb_for_thing(so_far) is some(verb) {
+      return if mind.verb_for_thing(words) == verb { none } else { verb }
+    }
+  }
+
+  none
+}
+
 // The words of each step in a line. A piece that isn't a step joins the one before, or else the
 // first.
 fn cut_into_steps(mind: Mind, words: [Word]) -> List<List<Word>> {
   // No word is dropped or moved.
   claim result.size >= 1 and result.flat_map(step => step) == words
+  claim if has_no_joiner(words) { result.size == 1 }
 
   var steps = List<List<Word>>(), current = List<Word>(), has_step = false
   for at, piece in pieces_of(words) {
@@ -171,6 +212,7 @@ fn cut_into_steps(mind: Mind, words: [Word]) -> List<List<Word>> {
 // Cuts before each "and" or "then" that comes after some other word, so "and then" is one cut.
 fn pieces_of(words: [Word]) -> List<List<Word>> {
   claim result.flat_map(piece => piece) == words
+  claim if has_no_joiner(words) { result.size == 1 }
 
   var pieces = List<List<Word>>(), current = List<Word>(), has_word = false
   for word in words {
@@ -190,7 +232,7 @@ fn pieces_of(words: [Word]) -> List<List<Word>> {
 
 fn is_step(mind: Mind, piece: [Word], is_first: Bool) -> Bool {
   gist = gist_of(piece)
-  if gist.has_thing() or Room.all.any(room => gist.has_room(room)) { return true }
+  if gist.has_name() { return true }
   if is_first and mind.is_completed_by(gist) { return true }
   order = gist.plain_order(mind.room)
   order == :read or (order == :look and not gist.is_bare_look())

@@ -260,6 +260,9 @@ pub fn Gist.has_thing(self) -> Bool {
   @keywords.has("other") or Thing.all.any(thing => @keywords.any(word => thing.is_called(word)))
 }
 
+// Whether there's a word of any room's or thing's name.
+pub fn Gist.has_name(self) -> Bool { @has_thing() or Room.all.any(room => @has_room(room)) }
+
 // Whether there's no verb at all, even a weak one. "Love" and "thanks" aren't verbs.
 pub fn Gist.has_no_verb(self) -> Bool {
   @hints.all(verb => verb == :chat)
