@@ -548,3 +548,16 @@ test "an answer can repeat his verb, or be a change of mind" (seed: u16) with sc
     _ = last_reply(seed, ["search the coat", "go and tidy the best one"], [tidied], 100)
   })
 }
+
+test "a chore at the end of an errand doesn't replace a verb that was passed on" (seed: u16)
+    with scenarios {
+  with_game(() => {
+    errand = "go to the kitchen and search the biscuit tin and the coffee tin, then tidy up"
+    in_biscuit_tin = "He took that to mean \"search the biscuit tin\"."
+    expect last_reply(7, [errand], [to_kitchen, in_biscuit_tin, had_to_ask], 95).ends_with(lost_me)
+
+    chores = "tidy the winter coat and the best coat, then have a look"
+    tidied = "He took that to mean \"tidy the winter coat\"."
+    expect last_reply(seed, [chores], [tidied, had_to_ask], 97).ends_with(lost_me)
+  })
+}
