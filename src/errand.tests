@@ -161,6 +161,10 @@ const ways: [Str] = [
   "the A N|V it",
   "V the other one|the A N",
   "V the P|the other one",
+  "V the P and the A N",
+  "V the P then the other one",
+  "V the P and the N|the A one",
+  "V the P then hall then the other one",
 ]
 
 fn filled_in(way: Str, verb: Str, thing: Thing) -> Text {
@@ -199,4 +203,16 @@ test "however a thing got its verb, what follows an and or then never replaces i
 test "an answer that's only part of the name keeps his verb too" {
   answer = each("the tin", "coffee", "the one in the kitchen", "kitchen")
   expect last_choice("search|{answer}, then tidy up") == :ask(:muddle)
+}
+
+test "a verb that's passed on does just what it would if you repeated it" (thing: Thing) {
+  for verb in ["search", "tidy", "fix", "remember"] {
+    for name in ["the A N", "the N", "the other one", "the A one in the {thing.room.name}"] {
+      for afterthought in afterthoughts {
+        passed_on = filled_in("V the P and {name}, then {afterthought}", verb, thing)
+        repeated = filled_in("V the P and V {name}, then {afterthought}", verb, thing)
+        expect (passed_on, choices([], passed_on)) == (passed_on, choices([], repeated))
+      }
+    }
+  }
 }
