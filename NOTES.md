@@ -47,9 +47,9 @@
   line in mind. The transcript says that he had to ask.
 - He takes each step as he would that line alone, from wherever he has got to. If any word of the line
   was lost, every step counts as crackly.
-- A step that has a thing and no verb at all takes the verb of the step before, if that was about a
-  thing. A weak verb such as "go" counts as a verb, and "love", "thanks" and "hello" don't. A "try" is
-  passed on as "try".
+- A step whose first piece has a thing and no verb at all takes the verb of the step before, if that was
+  about a thing. A weak verb such as "go" counts as a verb, and "love", "thanks" and "hello" don't. A
+  "try" is passed on as "try".
 - He takes one instruction to a step. If he hears two, he asks for one thing at a time, though a weak
   verb gives way, so "search the best coat and come back" is a search.
 - Once a thing has its verb, he reads what follows an "and" or "then" as if you had said that verb

@@ -131,7 +131,7 @@ spec fn Step.is_taken_alone(self) -> Bool {
 spec fn has_its_verb(taken: [Word], words: [Word], last: Step) -> Bool {
   if last.choice.order() is some(order)
       and order.thing() is not none
-      and meaning.is_thing_with_no_verb(language.usual_words(words)) {
+      and meaning.is_thing_with_no_verb(language.usual_words(pieces_of(words)[0])) {
     taken.size > 0 and order.verb().has_word(taken[0]) and taken[1..] == words
   } else {
     keeps_its_verb(taken, words, last.after)
@@ -147,11 +147,13 @@ spec fn keeps_its_verb(taken: [Word], words: [Word], mind: Mind) -> Bool {
 }
 
 // A step that has a thing and no verb takes the verb of the one before, if that was about a thing.
+// Only its first piece counts, or "and the best coat, then tidy up" would never be searched.
 fn with_verb(words: [Word], last: Step) -> List<Word> {
   claim has_its_verb(result, words, last)
 
-  gist = gist_of(words)
-  proof meaning.gist_shows_what_is_missing(gist, language.usual_words(words))
+  opening = pieces_of(words)[0]
+  gist = gist_of(opening)
+  proof meaning.gist_shows_what_is_missing(gist, language.usual_words(opening))
   order = last.choice.order() else return with_verb_kept(words, last.after)
   if order.thing() is none or not gist.has_thing() or not gist.has_no_verb() {
     return with_verb_kept(words, last.after)
@@ -211,7 +213,7 @@ fn cut_into_steps(mind: Mind, words: [Word]) -> List<List<Word>> {
 
 // Cuts before each "and" or "then" that comes after some other word, so "and then" is one cut.
 fn pieces_of(words: [Word]) -> List<List<Word>> {
-  claim result.flat_map(piece => piece) == words
+  claim result.size >= 1 and result.flat_map(piece => piece) == words
   claim if has_no_joiner(words) { result.size == 1 }
 
   var pieces = List<List<Word>>(), current = List<Word>(), has_word = false

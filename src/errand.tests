@@ -8,9 +8,13 @@ fn hear(text: Str) -> Heard {
   Heard { words: words.filter(word => word != "~"), crackled: words.has("~") }
 }
 
+// This supposes that nothing stops him before a line's last step.
 fn mind_after(lines: [Str]) -> Mind {
   var mind = Mind {}
-  for text in lines { _ = mind.listen(hear(text)) }
+  for text in lines {
+    mind = plan(mind, hear(text)).last()?.after else panic("there's a step")
+  }
+
   mind
 }
 
