@@ -561,3 +561,24 @@ test "a chore at the end of an errand doesn't replace a verb that was passed on"
     expect last_reply(seed, [chores], [tidied, had_to_ask], 97).ends_with(lost_me)
   })
 }
+
+test "what's in and say that again don't give way to another instruction" (seed: u16)
+    with scenarios {
+  (text, battery) = each(
+    ("what's in the best coat? then tidy up", 109),
+    ("tidy the best coat and what's in it?", 109),
+    ("say that again and then go to the kitchen", 108),
+    ("search the best coat and say that again", 109),
+  )
+
+  with_game(() => {
+    expect last_reply(seed, [text], [had_to_ask], battery) == lost_me
+  })
+}
+
+test "asking for the same search twice is one search" (seed: u16) with scenarios {
+  with_game(() => {
+    expect last_reply(seed, ["search the best coat and say what's in it"], [in_best_coat], 108)
+      == best_coat_searched
+  })
+}
