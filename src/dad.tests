@@ -738,3 +738,62 @@ test "the last thing makes no difference to a line that has no other" (
   expect mind.listen(heard) == twin.listen(heard)
   expect Mind { ..mind, last_job: none } == Mind { ..twin, last_job: none }
 }
+
+// The orders here have no name in common, so any two that differ have to lose him.
+test "two instructions in one step lose him, however each is put and whichever comes first" {
+  set_time_limit(120s)
+  between = each("and", "and then", "")
+  other = each(
+    Order.go(:kitchen),
+    :tidy(:best_coat),
+    :fix(:best_coat),
+    :remember(:best_coat),
+    :wait,
+    :tea,
+  )
+  requests = phrasings(:repeat) + ["say again", "what's in it?", "say what's inside"]
+  for request in requests + ["what's in the winter coat in this room?"] {
+    for text in phrasings(other) {
+      for both in ["{request}, {between} {text}", "{text}, {between} {request}"] {
+        expect (both, choice_after([both])) == (both, :ask(:muddle))
+        expect (both, choice_after(["{both} ~"])) == (both, :ask(:muddle))
+      }
+    }
+  }
+}
+
+test "after any conversation, say that again does just what repeat that does, beside any words" (
+  conversation: Conversation,
+  scrap: Scrap,
+  is_first: Bool,
+) {
+  request = each("say that again", "say it again", "say say that that again again")
+  mind = mind_after(conversation)
+  rest = fragment(scrap.phrase.text(), scrap.mask).join(" ")
+    + if scrap.crackled { " ~" } else { "" }
+  text = if is_first { "_ and {rest}" } else { "{rest} and _" }
+  same = request.replace("say", "repeat")
+  expect (text, mind.choose(hear(text.replace("_", request))))
+    == (text, mind.choose(hear(text.replace("_", same))))
+}
+
+test "what's in loses him beside a chore, before he asks or guesses which thing" {
+  text =
+    each("tidy the tin and what's in it?", "fix ~ ~ and say what's in it", "what's in it? tidy")
+  expect choice_after([text]) == :ask(:muddle)
+}
+
+test "what's in and say are still part of one instruction when they ask for nothing more" {
+  (text, order) = each(
+    ("remember what's in the big trunk", Order.remember(:big_trunk)),
+    ("tidy tidy what's what's in in the best coat", :tidy(:best_coat)),
+    ("read the note and say what's in it", :read),
+    ("what does the note say again?", :read),
+    ("say the clue again", :read),
+    ("look around and say what's in here", :look),
+    ("say that again and repeat it", :repeat),
+    ("I say, search the best coat again", :search(:best_coat)),
+  )
+
+  expect choice_after([text]) == :obey(order)
+}
