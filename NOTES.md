@@ -52,6 +52,10 @@
   "try" is passed on as "try".
 - He takes one instruction to a step. If he hears two, he asks for one thing at a time, though a weak
   verb gives way, so "search the best coat and come back" is a search.
+- "Say that again" never gives way, and nor does "say again" unless it ends a question such as "what does
+  the note say again?". "What's in" goes only with a search, a look around or reading the note, unless
+  it comes straight after a chore's verb, as in "remember what's in the big trunk". Beside anything else
+  they lose him, with or without an "and", and even if the line crackled.
 - Once a thing has its verb, he reads what follows an "and" or "then" as if you had said that verb
   outright. It may have come from his question, from "other", or from a weak verb such as "find". So
   after "search the tin", "the coffee tin, then tidy up" loses him. A verb that comes before the name, as

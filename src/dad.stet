@@ -4,7 +4,7 @@ part dad_promises
 import ./house { Room, Thing }
 import ./language { Gist, gist_of_usual }
 import ./line { Heard, Word }
-import ./meaning { is_figure_of_speech, means }
+import ./meaning { is_figure_of_speech, means, passes_over_whats_in }
 import ./orders { Order, Verb }
 
 const max_topics = 3
@@ -93,6 +93,9 @@ pub fn Mind.choose(self, heard: Heard) -> Choice {
     not is_figure_of_speech(@words_so_far(said), order)
   }
 
+  // Nor does he obey another order in place of a "what's in".
+  claim if result is :obey(order) { not passes_over_whats_in(@words_so_far(said), order) }
+
   // He never guesses at a whole line.
   claim if not heard.crackled { result is not :guess(_) }
 
@@ -146,6 +149,7 @@ pub fn Mind.choose(self, heard: Heard) -> Choice {
   }
 
   if instruction.plain_order(@room) is some(order) {
+    if instruction.passes_over_whats_in(order) { return :ask(:muddle) }
     if not heard.crackled and instruction.is_figure_of_speech(order) { return :ask(:muddle) }
     return :obey(order)
   }
@@ -164,13 +168,19 @@ pub fn Mind.choose(self, heard: Heard) -> Choice {
     }
   }
 
+  if basis.options().all(order => basis.passes_over_whats_in(order)) { return :ask(:muddle) }
   if heard.crackled and @best_guess(basis) is some(guess) { return :guess(guess) }
   :ask(question_about(instruction))
 }
 
-// To obey, unless the words are a figure of speech and none was lost.
+// To obey, unless that would pass over a "what's in", or the words are a figure of speech and none
+// was lost.
 spec fn response(order: Order, words: [Text], crackled: Bool) -> Choice {
-  if is_figure_of_speech(words, order) and not crackled { :ask(:muddle) } else { :obey(order) }
+  if passes_over_whats_in(words, order) or (is_figure_of_speech(words, order) and not crackled) {
+    :ask(:muddle)
+  } else {
+    :obey(order)
+  }
 }
 
 // These words, after those of any earlier parts of the same instruction.

@@ -739,7 +739,6 @@ test "the last thing makes no difference to a line that has no other" (
   expect Mind { ..mind, last_job: none } == Mind { ..twin, last_job: none }
 }
 
-// The orders here have no name in common, so any two that differ have to lose him.
 test "two instructions in one step lose him, however each is put and whichever comes first" {
   set_time_limit(120s)
   between = each("and", "and then", "")
@@ -753,7 +752,10 @@ test "two instructions in one step lose him, however each is put and whichever c
   )
   requests = phrasings(:repeat) + ["say again", "what's in it?", "say what's inside"]
   for request in requests + ["what's in the winter coat in this room?"] {
-    for text in phrasings(other) {
+    // With no verb, "to the kitchen, what's in it?" is one search, and he asks which thing.
+    texts =
+      phrasings(other).filter(text => not (text.starts_with("to ") and request.contains("what's")))
+    for text in texts {
       for both in ["{request}, {between} {text}", "{text}, {between} {request}"] {
         expect (both, choice_after([both])) == (both, :ask(:muddle))
         expect (both, choice_after(["{both} ~"])) == (both, :ask(:muddle))

@@ -23,11 +23,11 @@ pub proof fn look_around_is_always_obeyed(mind: Mind, heard: Heard) {
 pub proof fn say_that_again_is_always_obeyed(mind: Mind, heard: Heard) {
   spec said = language.usual_words(heard.words)
 
-  require said is ["say", "that" | "it", "again"]
+  require said is ["repeat", "that" | "it", "again"]  // "say that again", in his usual words
 
   claim mind.choose(heard) == :obey(:repeat)
 
-  prove language.kind_of("say") == :hint(:repeat)
+  prove language.kind_of("repeat") == :keyword
   prove language.kind_of("that") == :filler
   prove language.kind_of("it") == :filler
   prove language.kind_of("again") == :filler
@@ -253,7 +253,7 @@ proof fn rest_adds_up(turns: [Turn], at: Int, earlier: [Text], rest: [Text], ord
     turns[at].mind.is_asking_about(earlier)
   require rest == turns[at..].flat_map(turn => turn.said), not rest.has("other")
   require means(earlier + rest, order, turns[at].mind.room)
-  require not is_figure_of_speech(turns[turns.size - 1].words_so_far(), order)
+  require response(order, turns[turns.size - 1].words_so_far(), false) == :obey(order)
   require earlier.size + rest.size + 2 * (turns.size - at) <= Size.max_items()
   decreases turns.size - at
 
@@ -322,7 +322,7 @@ proof fn last_part_completes_it(turn: Turn, start: Gist, kept: [Text], order: Or
     meaning.is_usable(kept)
   require turn.is_real(), turn.mind.could_be_answer(turn.said)
   require means(kept + turn.said, order, turn.mind.room), not turn.said.has("other")
-  require not is_figure_of_speech(turn.words_so_far(), order)
+  require response(order, turn.words_so_far(), false) == :obey(order)
 
   claim turn.choice == :obey(order)
 

@@ -156,6 +156,7 @@ spec fn stands_for(usual: Str, typed: [Text], at: Int) -> Bool {
       and usual == "search"
       and any next in typed[at + 1..] { pointer(next) == :inside })
     or (word == "say" and usual == "whats" and typed[at + 1..].has("whats"))
+    or (word == "say" and usual == "repeat" and typed[at + 1..].has("again"))
     or (word is "you" | "hear" and usual == "hello" and typed[at + 1..].has("me"))
     or (word == "no" and usual == "ok" and typed[at + 1..].has("other"))
 }
@@ -173,10 +174,33 @@ fn word_in_context(words: [Text], at: Size) -> Text {
   match word {
     "look" if points_inside(rest) => "search"
     "say" if rest.first_where(next => next != word) == "whats" => "whats"  // "Say what's in it"
+    "say" if asks_again(words, at) => "repeat"
     "you" | "hear" if checks_the_line(words, at) => "hello"
     "no" if starts_with_other(rest) => "ok"
     else => usual_word(word)
   }
+}
+
+// True of the "say" in "say that again" and "say again", but not in "what does the note say again?"
+fn asks_again(words: [Text], at: Size) -> Bool {
+  claim if result { words[at + 1..].has("again") }
+
+  rest = words[at + 1..]
+  match rest.first_where(word => word != "say") {
+    "again" => not ends_in_a_subject(words[..at])
+    "that" | "it" => rest.first_where(word => not can_come_before_again(word)) == "again"
+    else => false
+  }
+}
+
+// True of "what does the note" and "what's it", but not of "hold it".
+fn ends_in_a_subject(words: [Text]) -> Bool {
+  words.last_where(word => word != "say") is "note" | "clue" | "it"
+    and words.any(word => word is "does" | "whats")
+}
+
+fn can_come_before_again(word: Str) -> Bool {
+  word == "say" or (fillers.has(word) and word is not "again" | "and" | "then")
 }
 
 // Whether "hear me" or "you hear me" starts here, with any word repeated, and not after a "can't".
@@ -299,6 +323,33 @@ pub fn Gist.has_other_sense(self, verb: Verb) -> Bool {
     word => orders.company(verb, word) is some(others)
       and not others.any(other => @words.has(other))
   )
+}
+
+// Whether he would leave a "what's in" unanswered by doing this.
+pub fn Gist.passes_over_whats_in(self, order: Order) -> Bool {
+  claim result == meaning.passes_over_whats_in(@words, order)
+
+  order is not :search(_) | :look | :read and asks_whats_in(@words)
+}
+
+// True of "what's in it?", but not of "tidy what's in it".
+fn asks_whats_in(words: [Text]) -> Bool {
+  claim result == any at in 0..words.size { meaning.asks_whats_in(words, at) }
+
+  for at, word in words {
+    if word == "whats"
+        and words.get(at + 1) is "in" | "inside"
+        and not (words[..at].last_where(earlier => earlier != word) is some(verb)
+          and is_chore(verb)) {
+      return true
+    }
+  }
+
+  false
+}
+
+pub fn is_chore(word: Str) -> Bool {
+  Verb.tidy.has_word(word) or Verb.fix.has_word(word) or Verb.remember.has_word(word)
 }
 
 // True of "try the coat on", whose small words could give this order about a thing another sense.

@@ -194,3 +194,6 @@ test "an apostrophe is the same however it's typed" {
     expect (word, usual_words(typed)) == (word, usual_words(line.words_of(word)))
   }
 }
+
+// The proof that it's always obeyed starts from these words.
+expect usual_words(line.words_of("Say that again?")) == ["repeat", "that", "again"]

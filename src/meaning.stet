@@ -65,6 +65,20 @@ pub spec fn is_figure_of_speech(said: [Text], order: Order) -> Bool {
       or is_done_to_the_room(said, order.verb(), thing))
 }
 
+// Whether the words ask what's in something, and this order wouldn't tell you.
+pub spec fn passes_over_whats_in(said: [Text], order: Order) -> Bool {
+  order is not :search(_) | :look | :read and any at in 0..said.size { asks_whats_in(said, at) }
+}
+
+// Whether "what's in" starts at this position, and isn't what he's to tidy, fix or remember.
+pub spec fn asks_whats_in(said: [Text], at: Int) -> Bool {
+  said.get(at) == "whats" and said.get(at + 1) is "in" | "inside" and every start, word in said {
+    if start < at and language.is_chore(word) {
+      any between, other in said { start < between < at and other != "whats" }
+    }
+  }
+}
+
 // Whether the word at this position ends a phrase such as "in this room" or "living room".
 pub spec fn ends_a_place(said: [Text], at: Int) -> Bool {
   any start, word in said {
