@@ -582,3 +582,15 @@ test "asking for the same search twice is one search" (seed: u16) with scenarios
       == best_coat_searched
   })
 }
+
+test "an answer that opens with right then or go and is a step like any other" (seed: u16)
+    with scenarios {
+  opening = each("right then,", "go and")
+  with_game(() => {
+    both = ["the best coat", "{opening} search it and the winter coat"]
+    _ = last_reply(seed, both, [in_best_coat, in_winter_coat], 100)
+
+    and_walk = ["the best coat", "{opening} search it and go to the kitchen"]
+    _ = last_reply(seed, and_walk, [in_best_coat, to_kitchen], 99)
+  })
+}
