@@ -220,3 +220,46 @@ test "a verb that's passed on does just what it would if you repeated it" (thing
     }
   }
 }
+
+// Some of these finish the instruction, and after others he still has to ask.
+test "an answer does just what it would alone, however it opens and whatever step follows" (
+  thing: Thing,
+) {
+  set_time_limit(120s)
+  elsewhere = if thing.room == :loft { "the oak chest" } else { "the big trunk" }
+  for (start, answer) in [
+    ("the A N", "search it"),
+    ("the A N", "have a look"),
+    ("the A N", "what's in it?"),
+    ("the A N", "remember it"),
+    ("the N", "tidy it"),
+    ("the N", "have a look"),
+    ("the N", "the A one"),
+    ("fix the N", "the A one"),
+    ("fix", "the N"),
+  ] {
+    question = filled_in(start, "", thing)
+    for opening in ["", "and", "right then,", "go and", "ok then, Dad, go and", "thanks, and"] {
+      alone = "{opening} {filled_in(answer, "", thing)}"
+      [step] = plan(mind_after([question]), hear(alone)) else panic("an answer is one step")
+      for next in ["go to the study", elsewhere, "search {elsewhere}", "read the note"] {
+        text = "{alone} and {next}"
+        steps = plan(mind_after([question]), hear(text))
+        expect (question, text, steps.size, steps[0].after, steps[0].choice)
+          == (question, text, 2, step.after, step.choice)
+      }
+    }
+  }
+}
+
+test "words that answer nothing, or only start an answer, stay with the step after them" {
+  text = each(
+    "go and search the top drawer",
+    "right then, go to the kitchen",
+    "thanks, and tidy the top drawer",
+    "try and search the best coat",
+    "search it and the best one",
+  )
+
+  expect_cuts([each("the coat", "search the coat", "ok")], text)
+}
