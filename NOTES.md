@@ -28,6 +28,7 @@
 10. The rules for "other" make no difference to a call in which you never say it.
 11. With no word lost, a verb after "and" or "then" never silently replaces the search or chore that
     you gave a thing before it.
+12. An answer that he hears whole is never dropped because another step follows it.
 
 ## Other rules
 - The phone's base is in the hall, where no word is lost. Elsewhere the chance is 1% for each metre
@@ -39,9 +40,11 @@
 - A word is whatever lies between spaces. Square brackets that you type become round ones.
 - He cuts the words that reached him at each "and" or "then". A piece is a step if it has a word of a
   room's or thing's name, or is an order to read the note or look around (a bare "look" or "have a look"
-  isn't), or comes first and completes the instruction that he has just asked about. An "and" or "then"
-  that starts the line doesn't stop a piece coming first. Any other piece joins the step before it, or
-  else the first step.
+  isn't), or comes before any other step and completes the instruction that he has just asked about. Any
+  other piece joins the step before it, or else the first step.
+- An answer that gives the missing verb, but still doesn't say which thing, is a step too if the next
+  step doesn't fit his question. So after "the coat", "search it and go to the lounge" has him ask which
+  coat and leave the rest, and "search it and the best one" is one search.
 - A "don't" or an unknown word, heard anywhere in the line, stops all of it. Otherwise four steps or more
   are too much at once. Then he does nothing, drops any unfinished instruction, and keeps none of the
   line in mind. The transcript says that he had to ask.

@@ -297,6 +297,16 @@ pub fn Mind.verb_for_thing(self, words: [Word]) -> Verb? {
   if is_settled and instruction.has_name() { verb } else { none }
 }
 
+// Whether `answer` has the verb that his question lacked, and with `next` would be about something
+// else. After "the coat", that's true of "search it" with "and the top drawer", but not with "and
+// the best one".
+pub fn Mind.would_drop_answer(self, answer: [Word], next: [Word]) -> Bool {
+  asked = @unfinished?.as_asked().options() else return false
+  verb = @verb_for_thing(answer) else return false
+  asked.any(order => order.verb() != verb)
+    and not language.gist_of(answer + next).options().any(order => asked.has(order))
+}
+
 // Whether the word is in this line, or in an earlier part of the same instruction.
 pub fn Mind.has_heard(self, word: Str, heard: Heard) -> Bool {
   spec said = @spell_out(heard)

@@ -198,9 +198,16 @@ fn cut_into_steps(mind: Mind, words: [Word]) -> List<List<Word>> {
   claim if has_no_joiner(words) { result.size == 1 }
 
   var steps = List<List<Word>>(), current = List<Word>(), has_step = false
-  for at, piece in pieces_of(words) {
-    if is_step(mind, piece, at == 0) {
-      if has_step { steps.push(replace(edit current, [])) }
+  pieces = pieces_of(words)
+  for at, piece in pieces {
+    invariant steps.flat_map(step => step) + current == pieces[..at].flat_map(done => done)
+    invariant at > 1 or steps.is_empty()
+
+    if is_step(mind, piece, not has_step) {
+      if has_step or (at > 0 and mind.would_drop_answer(current, piece)) {
+        steps.push(replace(edit current, []))
+      }
+
       has_step = true
     }
 
@@ -232,6 +239,7 @@ fn pieces_of(words: [Word]) -> List<List<Word>> {
   pieces
 }
 
+// `is_first` is true until there has been a step, so an answer can open with "right then".
 fn is_step(mind: Mind, piece: [Word], is_first: Bool) -> Bool {
   gist = gist_of(piece)
   if gist.has_name() { return true }

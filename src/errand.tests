@@ -57,12 +57,13 @@ test "any other piece joins the step before it, or else the first" {
   expect_cuts([], text)
 }
 
-test "a first piece is a step if it completes what he asked about" {
+test "a first piece is a step if it gives the verb that he asked for" {
   expect_cuts(["the best coat"], "search it|and go to the lounge")
   expect_cuts(["the best coat"], "have a look|then lounge")
   expect_cuts(["the best coat"], "... and then tidy it|and lounge")
   expect_cuts([], "search it and go to the lounge")
-  expect_cuts(["the coat"], "search it and go to the lounge")
+  expect_cuts(["the coat"], "search it|and go to the lounge")
+  expect_cuts(["search the coat"], "try and go to the lounge")
   expect_cuts(["the best coat"], "wait and go to the lounge")
   expect_cuts(["the best coat"], "lounge and search it")
 }
