@@ -594,3 +594,31 @@ test "an answer that opens with right then or go and is a step like any other" (
     _ = last_reply(seed, and_walk, [in_best_coat, to_kitchen], 99)
   })
 }
+
+const other_what = "The other what, love?"
+
+test "while he asks which tin, the other one isn't a coat" (seed: u16) with scenarios {
+  with_game(() => {
+    lines = ["search the winter coat", "search the tin", "the other one"]
+    expect last_reply(seed, lines, [had_to_ask], 101) == other_what
+
+    answered = lines[..] + ["the coffee one in the kitchen"]
+    _ = last_reply(seed, answered, [to_kitchen, in_coffee_tin], 89)
+    _ = last_reply(seed, lines[..2] + ["search the other coat"], [in_best_coat], 100)
+  })
+}
+
+test "other stands only if he's asking about the last thing alone, or the pair" (seed: u16)
+    with scenarios {
+  (start, answer, row, battery) = each(
+    ("the coffee tin", "no, the other one", had_to_ask, 100),
+    ("the best coat", "no, the other one", had_to_ask, 100),
+    ("the winter coat", "no, the other one", in_best_coat, 100),
+    ("tidy the coat", "the other one", "He took that to mean \"tidy the best coat\".", 96),
+  )
+
+  with_game(() => {
+    reply = last_reply(seed, ["search the winter coat", start, answer], [row], battery)
+    expect (reply == other_what) == (row == had_to_ask)
+  })
+}
