@@ -799,3 +799,46 @@ test "what's in and say are still part of one instruction when they ask for noth
 
   expect choice_after([text]) == :obey(order)
 }
+
+// This goes by the question that he asked aloud, and not by what he keeps in mind.
+test "whatever he has asked, he acts on other only if that leaves no doubt which thing it is" (
+  last: Thing,
+  elsewhere: Thing,
+  crackled: Bool,
+) {
+  set_time_limit(120s)
+  asked_about = [last, last.partner(), elsewhere].flat_map(thing => {
+    ["the A N", "the N", "fix the A one", "V the N", "V the R", "R, love"].map(
+      pattern => filled_in(pattern, :search(thing))
+    )
+  })
+
+  for start in asked_about + openings {
+    var mind = Mind {}
+    _ = mind.listen(hear("tidy the {last.title()}"))
+    :ask(:which(options)) = mind.listen(hear(start)) else continue
+    things = Thing.all.filter(thing => options.any(order => order.thing() == thing))
+    is_clear =
+      things.is_empty() or things == [last] or (things.has(last) and things.has(last.partner()))
+    end = if crackled { " ~" } else { "" }
+    for text in ["the other one", "no, other", "search the other one", "remember the other one"] {
+      var next = copy mind, fresh = Mind { ..mind, last_job: none }
+      choice = next.listen(hear(text + end))
+      if is_clear {
+        expect (start, text, choice.order()?.thing()) == (start, text, last.partner())
+      } else {
+        // He asks and keeps just what he would if there had been no thing yet.
+        expect (start, text, choice) == (start, text, fresh.listen(hear(text + end)))
+        expect choice == :ask(:other_what) and next.unfinished == fresh.unfinished
+      }
+
+      // The last thing's noun settles it, before or after that.
+      for state in [mind, next] {
+        with_noun = state.choose(hear("the other {last.noun}{end}"))
+        if state.last_job == mind.last_job {
+          expect (start, text, with_noun.order()?.thing()) == (start, text, last.partner())
+        }
+      }
+    }
+  }
+}
