@@ -24,7 +24,8 @@
 7. An errand heard whole does just what its steps would do if each were heard whole in turn, with its
    verb, up to where he stops.
 8. He never goes on past a find, a question or a thing that he can't reach.
-9. Searching "the other one" finds just what searching the partner by name would.
+9. Searching "the other one" finds just what searching the partner by name would, unless he has to ask
+   "The other what, love?".
 10. The rules for "other" make no difference to a call in which you never say it.
 11. With no word lost, a verb after "and" or "then" never silently replaces the search or chore that
     you gave a thing before it.
@@ -84,9 +85,13 @@
   earlier parts of an instruction that it fits. That isn't a guess, even if the line crackled. If the
   partner doesn't fit his question, it starts a new instruction, as its name would.
 - A "no" makes no difference if only "no", "the", "Dad" or "love" comes between it and "other".
-- If there's no last thing, "other" gets "The other what, love?", even if the line crackled or has a
-  name too. A "don't" or an unknown word comes first. It's a question about a thing, and he keeps all of
-  the instruction so far but its adjectives, so "search the other tin" and then "the coffee one" add up.
+- If there's no last thing, or his question leaves it in doubt as README.md says, "other" gets "The other
+  what, love?", even if the line crackled or has a name too. A "don't" or an unknown word comes first.
+  It's a question about a thing, and he keeps all of the instruction so far but its adjectives, so
+  "search the other tin" and then "the coffee one" add up.
+- A question covers each thing that the instruction so far could be about. So "search what?" covers them
+  all, and "Go where?" isn't about things. "The other what, love?" covers what he kept, so after "search
+  the winter coat" and "the best coat", a second "the other one" stands.
 - After "don't", "not" or "never", he does nothing on that turn. If that word is lost, he does the
   rest.
 - If a word that he doesn't know reaches him, he asks about it and does nothing, whether or not the

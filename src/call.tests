@@ -325,7 +325,13 @@ test "searching the other one does just what searching the partner by name would
 
   var twin = copy call
   by_name = twin.tell_whole("search the {partner.title()} {room}")
-  by_other = call.tell_whole("search the other one {room}")
+
+  // It takes the noun only if his question leaves a doubt.
+  is_in_doubt =
+    call.mind.choose(line.Heard { words: ["other"], crackled: false }) == :ask(:other_what)
+  expect not is_in_doubt or call.mind.unfinished is not none
+  by_other =
+    call.tell_whole("search the other {if is_in_doubt { last.noun } else { "one" }} {room}")
   expect by_other.choices() == [:obey(:search(partner))]
   expect said(by_other.reply) == said(by_name.reply)
   expect (call.hunt, call.mind, call.battery) == (twin.hunt, twin.mind, twin.battery)

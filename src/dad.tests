@@ -617,7 +617,9 @@ test "only a thing that he sets out to do something to changes what other means"
     "try the coffee tin on",
   )
 
-  expect choice_after(["search the winter coat", between, "fix the other one"])
+  expect choice_after(["search the winter coat", between, "wait", "fix the other one"])
+    == :obey(:fix(:best_coat))
+  expect choice_after(["search the winter coat", between, "fix the other coat"])
     == :obey(:fix(:best_coat))
 }
 
@@ -704,12 +706,12 @@ test "a weak verb is a verb, and he doesn't swap it for the last one" {
 test "the earlier parts of an instruction still count when other brings the verb" {
   lines = ["search the coffee tin", "the tin in the kitchen", "the other one"]
   expect choice_after(lines) == :obey(:search(:biscuit_tin)) and room_after(lines) == :kitchen
-  expect choice_after(["search the top drawer", "the bottom of the drawer", "the other one"])
+  expect choice_after(["search the top drawer", "the bottom of the drawer", "the other drawer"])
     == :ask(:muddle)
 }
 
 test "if the partner doesn't fit his question, it starts a new instruction" {
-  lines = ["tidy the coffee tin", "search the drawer in the lounge", "the other one"]
+  lines = ["tidy the coffee tin", "search the drawer in the lounge", "the other tin"]
   expect choice_after(lines) == :obey(:tidy(:biscuit_tin)) and room_after(lines) == :hall
 }
 

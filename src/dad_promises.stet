@@ -63,7 +63,18 @@ pub proof fn last_job_matters_only_to_other(mind: Mind, heard: Heard, job: Order
   claim Mind { ..mind, last_job: job }.choose(heard) == mind.choose(heard)
 }
 
-// It goes just as it does by name, whatever he has asked, and whether or not the line crackled.
+// While he's asking about other things, he never acts on "other" without the last thing's noun.
+pub proof fn other_is_asked_about_if_in_doubt(mind: Mind, heard: Heard, start: Gist, last: Thing) {
+  spec usual = language.usual_words(heard.words)
+
+  require mind.last_job?.thing() == last, mind.unfinished == start
+  require usual.has("other"), meaning.is_usable(usual), not usual.has(last.noun)
+  require not meaning.leaves_other_clear(start.options(), last)
+
+  claim mind.choose(heard) == :ask(:other_what)
+}
+
+// Otherwise it goes just as it does by name, whether or not the line crackled.
 pub proof fn search_the_other_one_is_always_obeyed(mind: Mind, heard: Heard, last: Thing) {
   spec usual = language.usual_words(heard.words)
 
@@ -71,6 +82,10 @@ pub proof fn search_the_other_one_is_always_obeyed(mind: Mind, heard: Heard, las
   require usual is ["search", "the", "other", "one"] | ["search", "other"]
     or usual == ["search", "the", "other", last.noun]
     or usual == ["search", "the", last.partner().adjective, last.noun]
+
+  require usual.has(last.noun)
+    or mind.unfinished is none
+    or (mind.unfinished is some(start) and meaning.leaves_other_clear(start.options(), last))
 
   // He hears no room's name, so he stays where he is.
   claim if mind.spell_out(heard) returns _ {

@@ -158,6 +158,15 @@ pub spec fn is_answer_too(said: [Text], order: Order, asked: [Order], room: Room
   }
 }
 
+// Whether a question about these orders is about no thing, the last thing alone, or both of its
+// pair.
+pub spec fn leaves_other_clear(asked: [Order], last: Thing) -> Bool {
+  (asked.size > 0 and every order in asked { order.thing() is none })
+    or ((any order in asked { order.thing() == last })
+      and ((every order in asked { order.thing() is none or order.thing() == last })
+        or any order in asked { order.thing() == last.partner() }))
+}
+
 // Whether the words could be the start of this order. If they have a verb that would do, it's that
 // one.
 pub spec fn could_start(said: [Text], order: Order) -> Bool {
