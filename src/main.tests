@@ -622,3 +622,17 @@ test "other stands only if he's asking about the last thing alone, or the pair" 
     expect (reply == other_what) == (row == had_to_ask)
   })
 }
+
+test "a room that he guesses is up or down, as he heard" with scenarios {
+  (seed, lines, rooms) = each(
+    (10, "kitchen|bedroom|go downstairs to the kitchen", "hall lounge kitchen study garage cellar"),
+    (0, "bedroom|go upstairs to the loft", "loft"),
+    (9, "remember the big trunk|garage|go down to the cellar", "cellar"),
+  )
+
+  with_game(() => {
+    output = output_of(lines.replace("|", "\n"), seed)
+    expect output.contains("He made 1 guess.")
+    expect rooms.words().any(room => output.contains("] > He guessed \"go to the {room}\""))
+  })
+}
