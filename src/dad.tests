@@ -844,3 +844,56 @@ test "whatever he has asked, he acts on other only if that leaves no doubt which
     }
   }
 }
+
+// The floors are written out again here, from the bottom.
+const floors: [Str] = ["cellar", "hall lounge kitchen study garage", "bedroom", "loft"]
+
+fn floor_of(room: Room) -> Int {
+  floors.find_where(names => names.words().has(room.name)) else panic("each room is on a floor")
+}
+
+test "whatever is on his mind, he guesses a room the way that he heard, or asks if there's none" (
+  conversation: Conversation,
+  topic: Thing,
+) {
+  set_time_limit(120s)
+  var start = mind_after(conversation)
+  _ = start.listen(hear("remember the {topic.title()}"))
+  for room in Room.all {
+    for (way, sign) in [("up", 1), ("upstairs", 1), ("down", -1), ("downstairs", -1)] {
+      rooms = Room.all.filter(other => (floor_of(other) - floor_of(room)).sign() == sign)
+      for lines in [
+        "go _ to the ~",
+        "go _|~",
+        "climb _|go to the ~",
+        "~ _ to the ~",
+        "_|~",
+        "try _ ~",
+      ] {
+        var mind = Mind { ..start, room }, choice = Choice.refrain
+        for text in lines.replace("_", way).split('|') { choice = mind.listen(hear(text)) }
+        is_right = if choice.order() is :go(_) or mind.room != room {
+          rooms.has(mind.room)
+        } else {
+          true
+        }
+
+        expect (lines, room, way, is_right) == (lines, room, way, true)
+        if lines.contains("go") {
+          expect if rooms.is_empty() { choice is :ask(:which(_)) } else { choice.order() is :go(_) }
+        }
+      }
+    }
+  }
+}
+
+test "up and down don't stop him going where he heard, or doing what he heard" {
+  (text, order) = each(
+    ("go downstairs ~ the loft", Order.go(:loft)),
+    ("you ~ up in the cellar", :go(:cellar)),
+    ("put ~ kettle ~ upstairs", :tea),
+    ("tidy up the ~ coat", :tidy(:best_coat)),
+  )
+
+  expect choice_after([text]).order() == order
+}

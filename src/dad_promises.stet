@@ -367,3 +367,18 @@ proof fn guess_completes_the_words(mind: Mind, gist: Gist, said: [Text]) {
   meaning.gist_states_what_words_give(gist, said, :look)
   prove every order: Order { gist.allows(order) == meaning.agrees_with(said, order) }
 }
+
+// Wherever a guess takes him, it isn't against an "up" or "down" in the line or in the words that
+// he asked about, unless he heard where to go or was told to make tea.
+pub proof fn guess_never_takes_the_wrong_stairs(turn: Turn, guess: Guess) {
+  spec (from, to) = (turn.mind.room, turn.next.room)
+  spec said = if turn.mind.is_scrap_of_answer(turn.said) { turn.words_so_far() } else { turn.said }
+  spec instruction = turn.mind.instruction_so_far(gist_of_usual(turn.said))
+
+  require turn.is_real(), turn.choice == :guess(guess), to != from
+  require not turn.words_so_far().has(to.name), not instruction.has_room(to)
+  require not instruction.has_verb(:tea)
+
+  claim if said.has("up") or said.has("upstairs") { to.floor > from.floor }
+  claim if said.has("down") or said.has("downstairs") { to.floor < from.floor }
+}

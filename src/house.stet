@@ -3,16 +3,16 @@
 pub type Percent = Int where 0 <= it <= 100
 
 // The phone's base is in the hall. `metres` and `walls` lie between a room and the base, and
-// `reached_from` is the next room on the way back to it.
-pub table Room | reached_from: Room? | metres: u8 | walls: u8 {
-  hall         | none                | 0          | 0
-  lounge       | :hall               | 4          | 1
-  kitchen      | :hall               | 6          | 1
-  study        | :lounge             | 9          | 2
-  bedroom      | :hall               | 10         | 2
-  garage       | :kitchen            | 12         | 2
-  loft         | :bedroom            | 14         | 4
-  cellar       | :garage             | 17         | 4
+// `reached_from` is the next room on the way back to it. The ground floor is 0.
+pub table Room | reached_from: Room? | metres: u8 | walls: u8 | floor: Int {
+  hall         | none                | 0          | 0         | 0
+  lounge       | :hall               | 4          | 1         | 0
+  kitchen      | :hall               | 6          | 1         | 0
+  study        | :lounge             | 9          | 2         | 0
+  bedroom      | :hall               | 10         | 2         | 1
+  garage       | :kitchen            | 12         | 2         | 0
+  loft         | :bedroom            | 14         | 4         | 2
+  cellar       | :garage             | 17         | 4         | -1
 }
 
 // The chance that a word is lost, in either direction, while Dad is in this room.
