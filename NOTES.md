@@ -30,6 +30,7 @@
 11. With no word lost, a verb after "and" or "then" never silently replaces the search or chore that
     you gave a thing before it.
 12. An answer that he hears whole is never dropped because another step follows it.
+13. A room that he guesses never goes against an "up" or "down" that he heard.
 
 ## Other rules
 - The phone's base is in the hall, where no word is lost. Elsewhere the chance is 1% for each metre
@@ -136,6 +137,9 @@
 - To fill a gap, he prefers one of the last three things mentioned, then a habit, then something
   nearby that he hasn't tried. A missing verb is the one from the step or turn before, or his habit with
   that thing, or "search" if he has already fiddled with it. He makes tea unasked at most once.
+- An "up" or "down" counts if it's in the line or in the instruction that the line answers. Tea that he
+  makes unasked counts as guessing the kitchen, unless he's there. If his first guess goes the wrong way,
+  he walks to a room that lies the right way, and asks if there's none, or if he heard both words.
 - The trail is two notes, a key and a locked strongbox. The key and the strongbox are in the loft and
   the cellar, one in each, and he can find them in either order. You win as soon as he has both.
 - You lose if his battery goes flat first, which ends the call.

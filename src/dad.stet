@@ -371,6 +371,43 @@ fn question_about(gist: Gist) -> Question {
 fn Mind.best_guess(self, gist: Gist) -> Guess? {
   claim if result is some(guess) { gist.allows(guess.order) }
 
+  claim if result is some(guess)
+      and any order: Order { gist.allows(order) and gist.has_verb(order.verb()) } {
+    gist.has_verb(guess.order.verb()) or (guess.order is :go(room) and gist.has_room(room))
+  }
+
+  claim if result is some(guess) and @guessed_room(gist, guess.order) is some(room) {
+    gist.allows_walk(@room, room)
+  }
+
+  first = try @first_guess(gist)
+  room = @guessed_room(gist, first.order) else return first
+  if gist.allows_walk(@room, room) { return first }
+
+  // He heard "up" or "down", so he picks from the rooms that lie that way.
+  rooms = Room.all.filter(other => gist.allows(:go(other)) and gist.allows_walk(@room, other))
+  guesses = rooms.map(other => {
+    Guess { order: :go(other), verb_from: :heard, target_from: @room_source(gist, other) }
+  })
+
+  @preferred(guesses)
+}
+
+// The room that this order would take him to, if nothing that he heard says so.
+fn Mind.guessed_room(self, gist: Gist, order: Order) -> Room? {
+  room: Room = match order {
+    :go(room) => room
+    :tea if @room != :kitchen and not gist.has_verb(:tea) => :kitchen
+    else => return none
+  }
+
+  if gist.has_room(room) { none } else { room }
+}
+
+// What he would guess if he gave no thought to the stairs.
+fn Mind.first_guess(self, gist: Gist) -> Guess? {
+  claim if result is some(guess) { gist.allows(guess.order) }
+
   claim if any order: Order { gist.allows(order) and gist.has_verb(order.verb()) } {
     result is some(guess)
       and (gist.has_verb(guess.order.verb()) or (guess.order is :go(room) and gist.has_room(room)))
@@ -385,6 +422,10 @@ fn Mind.best_guess(self, gist: Gist) -> Guess? {
     }
   })
 
+  @preferred(guesses)
+}
+
+fn Mind.preferred(self, guesses: [Guess]) -> Guess? {
   guesses.min_by(
     guess => (
       guess.verb_from != :heard,

@@ -293,6 +293,13 @@ pub fn Gist.has_no_verb(self) -> Bool {
     and not Verb.all.any(verb => @keywords.any(word => verb.has_word(word)))
 }
 
+// Whether a walk between these rooms keeps to any "up" or "down" in the words.
+pub fn Gist.allows_walk(self, from: Room, to: Room) -> Bool {
+  is_up = @words.has("up") or @words.has("upstairs")
+  is_down = @words.has("down") or @words.has("downstairs")
+  (not is_up or to.floor > from.floor) and (not is_down or to.floor < from.floor)
+}
+
 // True of "look" and "have a look", which don't say where.
 pub fn Gist.is_bare_look(self) -> Bool { @keywords is ["look"] and @points_at is none }
 
