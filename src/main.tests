@@ -636,3 +636,10 @@ test "a room that he guesses is up or down, as he heard" with scenarios {
     expect rooms.words().any(room => output.contains("] > He guessed \"go to the {room}\""))
   })
 }
+
+test "he quotes a word that he doesn't know with its apostrophe" (seed: u16) with scenarios {
+  with_game(() => {
+    expect last_reply(seed, ["it's in the coffee tin"], [had_to_ask], 112)
+      .starts_with("What do you mean, \"it's\"?")
+  })
+}
