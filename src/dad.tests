@@ -897,3 +897,21 @@ test "up and down don't stop him going where he heard, or doing what he heard" {
 
   expect choice_after([text]).order() == order
 }
+
+test "the word that he asks about is spelled as you typed it, but for its capitals" (
+  conversation: Conversation,
+  scrap: Scrap,
+  place: u8,
+) {
+  mind = mind_after(conversation)
+  for mark in ["'", "’", "‘", "`", "´", "ʼ", "′", "-", ""] {
+    for pattern in ["it_s", "mustn_t", "rock_n_roll"] {
+      word = pattern.replace("_", mark)
+      for typed in [word, "{word.upper_ascii()}!", "(“{word}”),"] {
+        var words = fragment(scrap.phrase.text(), scrap.mask)
+        words.insert(Int(place) % (words.size + 1), line.Word(typed))
+        expect mind.choose(Heard { words, crackled: scrap.crackled }) == :ask(:strange_word(word))
+      }
+    }
+  }
+}
