@@ -96,7 +96,8 @@
 - After "don't", "not" or "never", he does nothing on that turn. If that word is lost, he does the
   rest.
 - If a word that he doesn't know reaches him, he asks about it and does nothing, whether or not the
-  line crackled. A "don't" still comes first. If the word is lost, he goes by the rest.
+  line crackled. A "don't" still comes first. If the word is lost, he goes by the rest. He quotes it
+  with any apostrophe inside it, but without its capitals or the punctuation around it.
 - If the words that he hears contradict each other, he asks, even if the line crackled.
 - While he asks for the missing parts of an instruction, he keeps each answer that fits the earlier
   ones. One that doesn't fit starts a new instruction. He also drops the unfinished one after a

@@ -104,11 +104,13 @@ pub fn Mind.choose(self, heard: Heard) -> Choice {
   claim if result.order() is some(order) { meaning.agrees_with(said, order) }
 
   // He never acts on a line with a word that he doesn't know, whether or not it crackled. He asks
-  // about such a word, unless there's a "don't" too, and about no other.
+  // about such a word as you typed it, unless there's a "don't" too, and about no other.
   spec has_strange_word = any word in said { language.kind_of(word) == :strange }
   claim if has_strange_word { result is :refrain | :ask(:strange_word(_)) }
   claim if result is :ask(:strange_word(word)) {
-    said.has(word) and language.kind_of(word) == :strange
+    any usual in said {
+      language.kind_of(usual) == :strange and word == language.as_typed(usual, heard.words)
+    }
   }
 
   // He doesn't make up a verb if he heard one that would do.
@@ -133,7 +135,10 @@ pub fn Mind.choose(self, heard: Heard) -> Choice {
   }
 
   if gist.is_negative { return :refrain }
-  if gist.strange_word is some(word) { return :ask(:strange_word(word)) }
+  if gist.strange_word is some(word) {
+    return :ask(:strange_word(language.as_typed(word, heard.words)))
+  }
+
   if gist.keywords.has("other") { return :ask(:other_what) }
 
   instruction = @instruction_so_far(gist)

@@ -441,8 +441,8 @@ test "a don't that's typed with an accent for its apostrophe still holds him bac
 
 test "the word that he asks about on a crackly line is the first that he doesn't know" {
   for (text, word) in [
-    ("~ mustn't go to the cellar", "mustnt"),
-    ("you shouldn't fix ~ coffee jar", "shouldnt"),
+    ("~ mustn't go to the cellar", "mustn't"),
+    ("you shouldn't fix ~ coffee jar", "shouldn't"),
     ("leave ~ biscuit tin alone", "leave"),
   ] {
     expect choice_after([text]) == :ask(:strange_word(word))

@@ -56,12 +56,27 @@ pub fn continues_a_place(word: Str) -> Bool {
 // Keyboards and autocorrection give all of these for an apostrophe.
 const apostrophes: [Str] = ["'", "’", "‘", "`", "´", "ʼ", "′"]
 
-// Drops capitals, apostrophes and the punctuation around a word.
+// Drops capitals and the punctuation around a word.
+fn quoted(word: Str) -> Text {
+  unicode.lower(unicode.trim_where(word, unicode.is_punctuation_or_symbol))
+}
+
+// Drops its apostrophes too.
 fn bare(word: Str) -> Text {
-  trimmed = unicode.trim_where(word, unicode.is_punctuation_or_symbol)
-  var plain = unicode.lower(trimmed)
+  var plain = quoted(word)
   for mark in apostrophes { plain = plain.replace(mark, "") }
   plain
+}
+
+// Gives one of his own words the apostrophes that it has in this line, if it's there.
+pub fn as_typed(word: Str, words: [Word]) -> Text {
+  claim if any typed in words { bare(typed) == word } {
+    any typed in words { bare(typed) == word and result == quoted(typed) }
+  } else {
+    result == word
+  }
+
+  words.first_where(typed => bare(typed) == word).map(typed => quoted(typed)) else word
 }
 
 pub fn is_joiner(word: Word) -> Bool { bare(word) is "and" | "then" }
