@@ -1,9 +1,6 @@
 # Notes
 
 ## Open questions about the spec
-- Should "no, search the other one" work too? The ticket lets off only a "no" just before "the other
-  one". Anywhere else it still means "wait", so he says that you've lost him, as he does for "no, search
-  the best coat".
 - Should "find the best coat and tidy it" just tidy it? "Find the best coat" is a search, and rule 11
   says that a later verb never silently replaces one, so he says that you've lost him.
 
@@ -85,7 +82,9 @@
 - "Other" takes the verb of that last thing if he heard no verb, weak or strong, in the line or in the
   earlier parts of an instruction that it fits. That isn't a guess, even if the line crackled. If the
   partner doesn't fit his question, it starts a new instruction, as its name would.
-- A "no" makes no difference if only "no", "the", "Dad" or "love" comes between it and "other".
+- A "no" makes no difference if only "no", "the", "Dad" or "love" comes between it and "other", or else
+  any wording of search, tidy, fix or remember that has no name in it. Anywhere else, and in "no need",
+  it means "wait", so "no, search the best coat" loses him.
 - If there's no last thing, or his question leaves it in doubt as README.md says, "other" gets "The other
   what, love?", even if the line crackled or has a name too. A "don't" or an unknown word comes first.
   It's a question about a thing, and he keeps all of the instruction so far but its adjectives, so

@@ -1,5 +1,5 @@
 import ./line
-import ./phrasebook { Phrase, phrasings }
+import ./phrasebook { Manner, Phrase, phrasings }
 
 // A ~ stands for a word that was lost.
 fn hear(text: Str) -> Heard {
@@ -724,8 +724,29 @@ test "a no just before the other one makes no difference" {
   }
 }
 
+test "nor does one with any wording of a search or a chore in between" {
+  set_time_limit(120s)
+  opening = each("wait", "fix the winter coat")
+  for order in orders.all.filter(order => order.thing() == :best_coat) {
+    for phrase in phrasings(order) + ["find the best coat", "I need you to sort the best coat"] {
+      for manner in Manner.all {
+        text = manner.say(phrase.replace("best", "other"))
+        expect (text, choice_after([opening, "No, {text}"]))
+          == (text, choice_after([opening, text]))
+      }
+    }
+  }
+}
+
 test "any other no still tells him to wait, which goes against the rest" {
-  text = each("no need for the other one", "the other one? no", "no, search the other one")
+  text = each(
+    "no need for the other one",
+    "the other one? no",
+    "no need to search the other one",
+    "no, no need to tidy the other one",
+    "no, go to the other one",
+    "no, search the hallway for the other one",
+  )
   expect choice_after(["search the winter coat", text]) == :ask(:muddle)
 }
 

@@ -191,7 +191,7 @@ fn word_in_context(words: [Text], at: Size) -> Text {
     "say" if rest.first_where(next => next != word) == "whats" => "whats"  // "Say what's in it"
     "say" if asks_again(words, at) => "repeat"
     "you" | "hear" if checks_the_line(words, at) => "hello"
-    "no" if starts_with_other(rest) => "ok"
+    "no" if leads_to_other(rest) => "ok"
     else => usual_word(word)
   }
 }
@@ -226,11 +226,23 @@ fn checks_the_line(words: [Text], at: Size) -> Bool {
     and words[..at].last_where(word => word is not "you" | "hear") is not "cant" | "didnt"
 }
 
-// True of what follows the "no" in "no, Dad, the other one", with any word repeated.
-fn starts_with_other(words: [Text]) -> Bool {
+// True of what follows the "no" in "no, Dad, the other one" and "no, look in the other one", with
+// any word repeated, but not in "no need to search the other one".
+fn leads_to_other(words: [Text]) -> Bool {
   claim if result { words.has("other") }
 
-  words.first_where(word => word is not "no" | "the" | "dad" | "love") == "other"
+  at = words.find("other") else return false
+  between = words[..at].filter(word => word is not "no" | "the" | "dad" | "love")
+  between.is_empty() or (is_wording_of_a_job(between) and after_any(words, "no").first() != "need")
+}
+
+// Whether the words say to search, tidy, fix or remember, and have no name or other strong verb.
+fn is_wording_of_a_job(words: [Text]) -> Bool {
+  words.any(is_job) and words.all(word => is_job(word) or not is_keyword(usual_word(word)))
+}
+
+fn is_job(word: Str) -> Bool {
+  Verb.search.has_word(word) or Verb.search.has_hint(word) or is_chore(word)
 }
 
 fn after_any(words: [Text], skipped: Str) -> [Text] {

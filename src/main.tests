@@ -643,3 +643,17 @@ test "he quotes a word that he doesn't know with its apostrophe" (seed: u16) wit
       .starts_with("What do you mean, \"it's\"?")
   })
 }
+
+test "a verb can come between no and the other one" (seed: u16) with scenarios {
+  (text, row, battery) = each(
+    ("no, search the other one", in_best_coat, 105),
+    ("no, look in the other one", in_best_coat, 104),
+    ("no, go and open the other one", in_best_coat, 103),
+    ("no need to search the other one", had_to_ask, 103),
+  )
+
+  with_game(() => {
+    reply = last_reply(seed, ["search the winter coat", text], [row], battery)
+    expect reply == if row == had_to_ask { lost_me } else { best_coat_searched }
+  })
+}
