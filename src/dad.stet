@@ -316,7 +316,10 @@ fn Mind.instruction_so_far(self, gist: Gist) -> Gist {
 // Whether these words are all that was missing from the instruction that he has asked about.
 pub fn Mind.is_completed_by(self, gist: Gist) -> Bool {
   start = @unfinished?.as_asked() else return false
-  gist.answers(start, @room) and gist.after(start).plain_order(@room) is not none
+  whole = gist.after(start)
+  gist.answers(start, @room)
+    and whole.plain_order(@room) is some(order)
+    and not whole.passes_over_whats_in(order)
 }
 
 // What he would have been told to do to a thing if the line ended here, even if he'd still have to
@@ -328,7 +331,10 @@ pub fn Mind.verb_for_thing(self, words: [Word]) -> Verb? {
   options = instruction.options()
   verb = try options.first()?.verb()
   is_settled = options.all(order => order.thing() is not none and order.verb() == verb)
-  if is_settled and instruction.has_name() { verb } else { none }
+
+  // A room stands for a thing only in an answer, so "find the kitchen and go" is still a walk.
+  has_thing = instruction.has_thing() or (instruction != gist and instruction.has_name())
+  if is_settled and has_thing { verb } else { none }
 }
 
 // Whether `answer` has the verb that his question lacked, and with `next` would be about something

@@ -264,3 +264,10 @@ test "words that answer nothing, or only start an answer, stay with the step aft
 
   expect_cuts([each("the coat", "search the coat", "ok")], text)
 }
+
+test "a go and that opens a search doesn't clash with what came before it" {
+  expect choices([], "find the kitchen and go and open the coffee tin")
+    == [:obey(:go(:kitchen)), :obey(:search(:coffee_tin))]
+  expect choices(["kitchen", "what's in the kitchen?"], "go and search the coffee tin")
+    == [:obey(:search(:coffee_tin))]
+}
