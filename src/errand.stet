@@ -181,7 +181,8 @@ fn verb_at_risk(mind: Mind, words: [Word]) -> Verb? {
   pieces = pieces_of(words)
   var so_far = List<Word>()
   for piece in pieces[..pieces.size - 1] {
-    so_far.extend(piece)
+    // These are read again after each piece, so they leave out what may be a lot of punctuation.
+    so_far.extend(piece.filter_map(word => Word.of(language.bare(word))))
     if mind.verb_for_thing(so_far) is some(verb) {
       return if mind.verb_for_thing(words) == verb { none } else { verb }
     }

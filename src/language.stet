@@ -62,7 +62,7 @@ fn quoted(word: Str) -> Text {
 }
 
 // Drops its apostrophes too.
-fn bare(word: Str) -> Text {
+pub fn bare(word: Str) -> Text {
   var plain = quoted(word)
   for mark in apostrophes { plain = plain.replace(mark, "") }
   plain

@@ -60,3 +60,13 @@ expect_line '   > He took that to mean "go to the loft".'
   echo
 } | "$PROGRAM" --seed 7 > out
 expect_line '   > He took that to mean "search the best coat".'
+
+# An answer with as many pieces as the battery allows, and a megabyte of punctuation in the first.
+{
+  echo 'search the coat'
+  printf ok
+  head -c 1000000 /dev/zero | tr '\0' '!'
+  yes ' and ok' | head -n 54 | tr -d '\n'
+  echo ' and best and tidy'
+} | "$PROGRAM" --seed 7 > out
+expect_line "Dad: You've lost me. One thing at a time, love."
