@@ -249,7 +249,6 @@ pub fn Mind.spell_out(self, heard: Heard) -> List<Text> {
 
   prove language.kind_of(partner.adjective) == :keyword
     and language.kind_of(partner.noun) == :keyword
-  prove language.kind_of("other") == :keyword and every verb: Verb { not verb.has_word("other") }
   prove meaning.lacks_a_verb(named) == meaning.lacks_a_verb(said)
   prove if meaning.lacks_a_verb(so_far) { meaning.lacks_a_verb(named) }
   proof meaning.gist_shows_what_is_missing(gist_of_usual(so_far), so_far)

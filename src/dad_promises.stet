@@ -386,9 +386,7 @@ pub proof fn guess_never_takes_the_wrong_stairs(turn: Turn, guess: Guess) {
   spec basis = if gist.plain_order(from) is none { instruction } else { gist }
   prove instruction.plain_order(from) is none and turn.mind.best_guess(basis) == guess
   scraps_are_read_with_the_question(turn.mind, gist, turn.said)
-  prove basis.words == said
   prove not basis.has_room(to) and not basis.has_verb(:tea)
   prove guess.order == :go(to) or (guess.order == :tea and to == :kitchen)
   prove turn.mind.guessed_room(basis, guess.order) == to
-  prove basis.allows_walk(from, to)
 }

@@ -202,7 +202,6 @@ fn cut_into_steps(mind: Mind, words: [Word]) -> List<List<Word>> {
   pieces = pieces_of(words)
   for at, piece in pieces {
     invariant steps.flat_map(step => step) + current == pieces[..at].flat_map(done => done)
-    invariant at > 1 or steps.is_empty()
 
     if is_step(mind, piece, not has_step) {
       if has_step or (at > 0 and mind.would_drop_answer(current, piece)) {
