@@ -3,6 +3,8 @@
 ## Open questions about the spec
 - Should "find the best coat and tidy it" just tidy it? "Find the best coat" is a search, and rule 11
   says that a later verb never silently replaces one, so he says that you've lost him.
+- Should rule 12 cover the answer "remember it and go and search the winter coat"? The "and go" spoils the
+  step before it, which is settled as built, so he asks his question again and leaves the rest.
 
 ## Rules that must always hold
 1. Dad's choice depends only on the words that reached him and what he knows, which includes what he
@@ -80,8 +82,9 @@
   about, was told to leave alone or left with the rest of an errand doesn't count. "The other tin" after
   a coat contradicts itself.
 - "Other" takes the verb of that last thing if he heard no verb, weak or strong, in the line or in the
-  earlier parts of an instruction that it fits. That isn't a guess, even if the line crackled. If the
-  partner doesn't fit his question, it starts a new instruction, as its name would.
+  earlier parts of an instruction that it fits. A verb after a later "and" or "then" doesn't count. That
+  isn't a guess, even if the line crackled. If the partner doesn't fit his question, it starts a new
+  instruction, as its name would.
 - A "no" makes no difference if only "no", "the", "Dad" or "love" comes between it and "other", or else
   any wording of search, tidy, fix or remember that has no name in it. Anywhere else, and in "no need",
   it means "wait", so "no, search the best coat" loses him.
@@ -101,7 +104,8 @@
 - While he asks for the missing parts of an instruction, he keeps each answer that fits the earlier
   ones. One that doesn't fit starts a new instruction. He also drops the unfinished one after a
   "don't", a word that he has to ask about, or words that contradict each other. Any whole
-  instruction replaces it, apart from "say that again", which has him repeat the question.
+  instruction replaces it, unless it opens with an answer and goes on to another verb. "Say that again"
+  only has him repeat the question.
 - While he's asking about a thing that could be in a room, that room's name is an answer if it narrows
   the choice ("search", then "kitchen"), says where the thing is ("the one in the kitchen") or is the
   room that he's in. "The one in the kitchen" is an answer even if there's none there, and then he says
@@ -137,9 +141,10 @@
 - To fill a gap, he prefers one of the last three things mentioned, then a habit, then something
   nearby that he hasn't tried. A missing verb is the one from the step or turn before, or his habit with
   that thing, or "search" if he has already fiddled with it. He makes tea unasked at most once.
-- An "up" or "down" counts if it's in the line or in the instruction that the line answers. Tea that he
-  makes unasked counts as guessing the kitchen, unless he's there. If his first guess goes the wrong way,
-  he walks to a room that lies the right way, and asks if there's none, or if he heard both words.
+- Any "up" or "down" counts, even that of "tidy up", if it's in the line or in the instruction that the
+  line answers. Tea that he makes unasked counts as guessing the kitchen, unless he's there. If his first
+  guess goes the wrong way, he walks to a room that lies the right way. He asks if there's none, or if he
+  heard both words.
 - The trail is two notes, a key and a locked strongbox. The key and the strongbox are in the loft and
   the cellar, one in each, and he can find them in either order. You win as soon as he has both.
 - You lose if his battery goes flat first, which ends the call.

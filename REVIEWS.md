@@ -1,5 +1,8 @@
 # Reviews
 
+The five bugs in the two reviews of 2027-01-07 have been fixed, and their questions are settled. NOTES.md
+and README.md give today's rules.
+
 ## 2027-01-07, at f694b4e
 
 I played about 50 calls by hand on the built program, mostly on where "other", errands and Dad's
