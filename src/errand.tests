@@ -228,6 +228,7 @@ test "an answer does just what it would alone, however it opens and whatever ste
 ) {
   set_time_limit(120s)
   elsewhere = if thing.room == :loft { "the oak chest" } else { "the big trunk" }
+  walk = if thing.room == :study { "go to the garage" } else { "go to the study" }
   for (start, answer) in [
     ("the A N", "search it"),
     ("the A N", "have a look"),
@@ -243,7 +244,7 @@ test "an answer does just what it would alone, however it opens and whatever ste
     for opening in ["", "and", "right then,", "go and", "ok then, Dad, go and", "thanks, and"] {
       alone = "{opening} {filled_in(answer, "", thing)}"
       [step] = plan(mind_after([question]), hear(alone)) else panic("an answer is one step")
-      for next in ["go to the study", elsewhere, "search {elsewhere}", "read the note"] {
+      for next in [walk, elsewhere, "search {elsewhere}", "read the note"] {
         text = "{alone} and {next}"
         steps = plan(mind_after([question]), hear(text))
         expect (question, text, steps.size, steps[0].after, steps[0].choice)
@@ -251,6 +252,13 @@ test "an answer does just what it would alone, however it opens and whatever ste
       }
     }
   }
+}
+
+test "a walk to the room that he's asking about goes on with the answer, which he keeps" {
+  expect last_choice("the cabinet|tidy it and go to the study")
+    == :ask(:which([:tidy(:grey_cabinet), :tidy(:green_cabinet)]))
+  mind = mind_after(["the cabinet", "tidy it and go to the study", "the grey one"])
+  expect mind.done == [Order.go(:study), :tidy(:grey_cabinet)]
 }
 
 test "words that answer nothing, or only start an answer, stay with the step after them" {
