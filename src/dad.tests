@@ -1,18 +1,18 @@
+import ./helpers { filled_in, hear }
 import ./line
 import ./phrasebook { Manner, Phrase, phrasings }
 
-// A ~ stands for a word that was lost.
-fn hear(text: Str) -> Heard {
-  words = line.words_of(text)
-  Heard { words: words.filter(word => word != "~"), crackled: words.has("~") }
-}
-
-// What Dad chooses at the last of these lines.
-fn choice_after(lines: [Str]) -> Choice {
+// What Dad chooses at the last of these lines, and what he knows by then. Each is one instruction,
+// and is never cut into an errand's steps.
+fn listen_to(lines: [Str]) -> (Choice, Mind) {
   var mind = Mind {}, choice = Choice.refrain
   for text in lines { choice = mind.listen(hear(text)) }
-  choice
+  (choice, mind)
 }
+
+fn choice_after(lines: [Str]) -> Choice { listen_to(lines).0 }
+
+fn room_after(lines: [Str]) -> Room { listen_to(lines).1.room }
 
 fn guessed(order: Order, verb_from: Source, target_from: Source) -> Choice {
   :guess(Guess { order, verb_from, target_from })
@@ -38,7 +38,7 @@ data Scrap { phrase: Phrase, mask: u16, crackled: Bool }
 type Conversation = List<Scrap> where it.size <= 6
 
 // Unlike a Mind that's drawn at random, this one often has a real question open.
-fn mind_after(conversation: Conversation) -> Mind {
+fn mind_after_scraps(conversation: Conversation) -> Mind {
   var mind = Mind {}
   for scrap in conversation {
     words = fragment(scrap.phrase.text(), scrap.mask)
@@ -53,7 +53,7 @@ test "after any conversation, an instruction heard whole is obeyed however it's 
   opening: u8,
   phrase: Phrase,
 ) {
-  var mind = mind_after(conversation)
+  var mind = mind_after_scraps(conversation)
   if openings.get(opening % 32) is some(text) { _ = mind.listen(hear(text)) }
   expect (phrase.text(), mind.choose(hear(phrase.text()))) == (phrase.text(), :obey(phrase.order))
 }
@@ -245,35 +245,37 @@ test "a room that doesn't answer his question is somewhere to go" {
 }
 
 // Lines to say in the kitchen, where it takes a verb, an adjective and a noun to give an order.
-table Step | slot: Size? {
-  search   | 0
-  tidy     | 0
-  biscuit  | 1
-  coffee   | 1
-  tin      | 2
-  jar      | 2
-  ok       | none
-  what     | none
-  wait     | none
+table KitchenLine | slot: Size? {
+  search          | 0
+  tidy            | 0
+  biscuit         | 1
+  coffee          | 1
+  tin             | 2
+  jar             | 2
+  ok              | none
+  what            | none
+  wait            | none
 }
 
-test "he keeps the answers that fit, until he acts or is told something else" (steps: List<Step>) {
-  blank: [Step?; 3] = [none, none, none]
+test "he keeps the answers that fit, until he acts or is told something else" (
+  lines: List<KitchenLine>,
+) {
+  blank: [KitchenLine?; 3] = [none, none, none]
   var mind = Mind { room: :kitchen }, slots = copy blank
-  for step in steps {
-    if step.slot is some(at) {
-      if slots[at] is some(earlier) and earlier != step { slots = copy blank }
-      slots[at] = step
+  for said in lines {
+    if said.slot is some(at) {
+      if slots[at] is some(earlier) and earlier != said { slots = copy blank }
+      slots[at] = said
     }
 
-    choice = mind.listen(hear(step.name))
+    choice = mind.listen(hear(said.name))
     if slots is [some(verb), some(adjective), some(noun)] {
       expect choice.order()?.title() == "{verb.name} the {adjective.name} {noun.name}"
       slots = copy blank
-    } else if step == :wait {
+    } else if said == :wait {
       expect choice == :obey(:wait)
       slots = copy blank
-    } else if step == :what {
+    } else if said == :what {
       expect choice == :obey(:repeat)
     } else {
       expect choice is :ask(:which(_))
@@ -424,7 +426,7 @@ test "whatever is lost of an answer, he does one of the things that he asked abo
   given: u8,
   mask: u8,
 ) {
-  var mind = mind_after(conversation)
+  var mind = mind_after_scraps(conversation)
   _ = mind.listen(hear("go to the {thing.room.name}"))
   words = line.words_of("{["search", "tidy", "fix", "remember"][verb % 4]} {thing.title()}")
   start = fragment(words.join(" "), given)
@@ -454,7 +456,7 @@ test "after any conversation, a strange word among any others has him ask and st
   scrap: Scrap,
   place: u8,
 ) {
-  var mind = mind_after(conversation), words = fragment(scrap.phrase.text(), scrap.mask)
+  var mind = mind_after_scraps(conversation), words = fragment(scrap.phrase.text(), scrap.mask)
   before = copy mind
   words.insert(Int(place) % (words.size + 1), "avoid")
   expect mind.listen(Heard { words, crackled: scrap.crackled }) == :ask(:strange_word("avoid"))
@@ -462,14 +464,6 @@ test "after any conversation, a strange word among any others has him ask and st
 
   words.push("never")
   expect before.choose(Heard { words, crackled: scrap.crackled }) == :refrain
-}
-
-// In these, V is a verb, A is a thing's adjective, N is its noun and R is its room.
-fn filled_in(pattern: Str, order: Order) -> Text {
-  thing = order.thing() else panic("the order is about no thing")
-  room = if thing.room == :lounge { "living room" } else { thing.room.name }
-  named = pattern.replace("A", thing.adjective).replace("N", thing.noun)
-  named.replace("V", order.verb().name).replace("R", room)
 }
 
 // Each | is a cut. He has to ask after each part but the last, and end up just as he does when
@@ -500,12 +494,12 @@ test "whatever the thing and the verb, a figure of speech has him ask and start 
       "the A N in the R|V the room",
       "the A N|V in this room",
     ] {
-      expect_whole_or_in_parts(filled_in(pattern, order), :ask(:muddle))
+      expect_whole_or_in_parts(filled_in(pattern, order.verb().name, thing), :ask(:muddle))
     }
   }
 
   for pattern in ["try on|the A N", "try|the A N on", "the A N|try it on", "on the A N|ok|try it"] {
-    expect_whole_or_in_parts(filled_in(pattern, :search(thing)), :ask(:muddle))
+    expect_whole_or_in_parts(filled_in(pattern, "search", thing), :ask(:muddle))
   }
 }
 
@@ -523,7 +517,7 @@ test "whatever the thing and the verb, a room that says where it is does no harm
       "the A N|V the R one",
       "V V|A A N N in in your your room room",
     ] {
-      expect_whole_or_in_parts(filled_in(pattern, order), :obey(order))
+      expect_whole_or_in_parts(filled_in(pattern, order.verb().name, thing), :obey(order))
     }
   }
 }
@@ -549,7 +543,7 @@ test "asking if he can hear you does just what hello does, whatever comes before
   is_first: Bool,
 ) {
   question = each("Can you hear me?", "do you hear me", "can can you you hear hear me me")
-  mind = mind_after(conversation)
+  mind = mind_after_scraps(conversation)
   rest = fragment(scrap.phrase.text(), scrap.mask).join(" ")
     + if scrap.crackled { " ~" } else { "" }
   text = if is_first { "_ {rest}" } else { "{rest} _" }
@@ -562,12 +556,6 @@ test "other lines about hearing aren't a hello" {
   for text in ["I can't hear you", "can't you hear me?", "didn't you hear me?"] {
     expect choice_after([text]) == :obey(:repeat)
   }
-}
-
-fn room_after(lines: [Str]) -> Room {
-  var mind = Mind {}
-  for text in lines { _ = mind.listen(hear(text)) }
-  mind.room
 }
 
 test "he walks to a thing if any part of the instruction named its room, even to guess" {
@@ -755,7 +743,7 @@ test "the last thing makes no difference to a line that has no other" (
   scrap: Scrap,
   job: Order?,
 ) {
-  var mind = mind_after(conversation)
+  var mind = mind_after_scraps(conversation)
   var twin = Mind { ..mind, last_job: job }
   heard = Heard { words: fragment(scrap.phrase.text(), scrap.mask), crackled: scrap.crackled }
   expect mind.listen(heard) == twin.listen(heard)
@@ -793,7 +781,7 @@ test "after any conversation, say that again does just what repeat that does, be
   is_first: Bool,
 ) {
   request = each("say that again", "say it again", "say say that that again again")
-  mind = mind_after(conversation)
+  mind = mind_after_scraps(conversation)
   rest = fragment(scrap.phrase.text(), scrap.mask).join(" ")
     + if scrap.crackled { " ~" } else { "" }
   text = if is_first { "_ and {rest}" } else { "{rest} and _" }
@@ -832,7 +820,7 @@ test "whatever he has asked, he acts on other only if that leaves no doubt which
   set_time_limit(120s)
   asked_about = [last, last.partner(), elsewhere].flat_map(thing => {
     ["the A N", "the N", "fix the A one", "V the N", "V the R", "R, love"].map(
-      pattern => filled_in(pattern, :search(thing))
+      pattern => filled_in(pattern, "search", thing)
     )
   })
 
@@ -878,7 +866,7 @@ test "whatever is on his mind, he guesses a room the way that he heard, or asks 
   topic: Thing,
 ) {
   set_time_limit(120s)
-  var start = mind_after(conversation)
+  var start = mind_after_scraps(conversation)
   _ = start.listen(hear("remember the {topic.title()}"))
   for room in Room.all {
     for (way, sign) in [("up", 1), ("upstairs", 1), ("down", -1), ("downstairs", -1)] {
@@ -924,7 +912,7 @@ test "the word that he asks about is spelled as you typed it, but for its capita
   scrap: Scrap,
   place: u8,
 ) {
-  mind = mind_after(conversation)
+  mind = mind_after_scraps(conversation)
   for mark in ["'", "’", "‘", "`", "´", "ʼ", "′", "-", ""] {
     for pattern in ["it_s", "mustn_t", "rock_n_roll"] {
       word = pattern.replace("_", mark)

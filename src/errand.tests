@@ -1,15 +1,10 @@
+import ./helpers { filled_in, hear }
 import ./house { Thing }
 import ./line
 import ./orders { Order }
 
-// A ~ stands for a word that was lost.
-fn hear(text: Str) -> Heard {
-  words = line.words_of(text)
-  Heard { words: words.filter(word => word != "~"), crackled: words.has("~") }
-}
-
 // This supposes that nothing stops him before a line's last step.
-fn mind_after(lines: [Str]) -> Mind {
+fn mind_after_errands(lines: [Str]) -> Mind {
   var mind = Mind {}
   for text in lines {
     mind = plan(mind, hear(text)).last()?.after else panic("there's a step")
@@ -20,7 +15,7 @@ fn mind_after(lines: [Str]) -> Mind {
 
 // Each | is where he should start a new step.
 fn expect_cuts(earlier: [Str], text: Str) {
-  steps = cut_into_steps(mind_after(earlier), line.words_of(text.replace("|", " ")))
+  steps = cut_into_steps(mind_after_errands(earlier), line.words_of(text.replace("|", " ")))
   expect steps.map(words => words.join(" ")).join("|") == text
 }
 
@@ -69,7 +64,7 @@ test "a first piece is a step if it gives the verb that he asked for" {
 }
 
 fn choices(earlier: [Str], text: Str) -> List<Choice> {
-  plan(mind_after(earlier), hear(text)).map(step => step.choice)
+  plan(mind_after_errands(earlier), hear(text)).map(step => step.choice)
 }
 
 test "a thing with no verb takes the verb of the step before" {
@@ -113,7 +108,7 @@ test "three steps aren't too much, whatever walks and other pieces they have" {
 
 test "four are, and he drops what he asked about and keeps none of them in mind" {
   text = each("search it and lounge and read the note and the top drawer", "hall ~ and ".repeat(4))
-  mind = mind_after(["the best coat"])
+  mind = mind_after_errands(["the best coat"])
   [step] = plan(mind, hear(text)) else panic("he took several steps")
   expect step.choice == :ask(:too_much) and step.after == Mind { topics: [:best_coat] }
 }
@@ -155,8 +150,7 @@ const afterthoughts: [Str] = [
   "find it and tidy it",
 ]
 
-// Ways to give a thing a verb, with a | between lines. V is the verb, A is the thing's adjective, N
-// is its noun and P is its partner's name.
+// Ways to give a thing a verb, as patterns for `filled_in`, with a | between lines.
 const ways: [Str] = [
   "V the A N",
   "V the N|the A one",
@@ -171,11 +165,6 @@ const ways: [Str] = [
   "V the P and the N|the A one",
   "V the P then hall then the other one",
 ]
-
-fn filled_in(way: Str, verb: Str, thing: Thing) -> Text {
-  named = way.replace("A", thing.adjective).replace("N", thing.noun)
-  named.replace("P", thing.partner().title()).replace("V", verb)
-}
 
 // What he chooses at the last step of the last line.
 fn last_choice(lines: Str) -> Choice {
@@ -243,10 +232,10 @@ test "an answer does just what it would alone, however it opens and whatever ste
     question = filled_in(start, "", thing)
     for opening in ["", "and", "right then,", "go and", "ok then, Dad, go and", "thanks, and"] {
       alone = "{opening} {filled_in(answer, "", thing)}"
-      [step] = plan(mind_after([question]), hear(alone)) else panic("an answer is one step")
+      [step] = plan(mind_after_errands([question]), hear(alone)) else panic("an answer is one step")
       for next in [walk, elsewhere, "search {elsewhere}", "read the note"] {
         text = "{alone} and {next}"
-        steps = plan(mind_after([question]), hear(text))
+        steps = plan(mind_after_errands([question]), hear(text))
         expect (question, text, steps.size, steps[0].after, steps[0].choice)
           == (question, text, 2, step.after, step.choice)
       }
@@ -257,7 +246,7 @@ test "an answer does just what it would alone, however it opens and whatever ste
 test "a walk to the room that he's asking about goes on with the answer, which he keeps" {
   expect last_choice("the cabinet|tidy it and go to the study")
     == :ask(:which([:tidy(:grey_cabinet), :tidy(:green_cabinet)]))
-  mind = mind_after(["the cabinet", "tidy it and go to the study", "the grey one"])
+  mind = mind_after_errands(["the cabinet", "tidy it and go to the study", "the grey one"])
   expect mind.done == [Order.go(:study), :tidy(:grey_cabinet)]
 }
 

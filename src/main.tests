@@ -1,5 +1,6 @@
 // These tests run the real main on a simulated machine.
 import server/scenarios { becomes_true, run_command, start_command }
+import ./helpers { speeches_in }
 import ./house { Room }
 import ./orders { Order }
 
@@ -51,14 +52,6 @@ test "a seed has to be a number" with scenarios {
   with_game(() => { expect run_command("--seed x").exit_code == 2 })
 }
 
-// The words of each speech by `who` in some printed text, with its wrapped rows joined up.
-fn speeches_in(printed: Str, who: Str) -> List<List<Text>> {
-  rows = printed.replace("\n     (signal", "\n(signal").replace("\n     ", " ")
-  rows.lines()
-    .filter_map(row => row.strip_prefix("{who}: "))
-    .map(row => row.words().map(word => "{word}"))
-}
-
 // Few enough that the battery lasts, even if he makes tea every time.
 type Script = List<Order> where it.size <= 5
 
@@ -75,7 +68,10 @@ test "the printed transcript agrees with what was typed and with what was on the
     as_heard = his.map(
       words => words.map(word => if word.starts_with("[") { "~~~" } else { word }).join(" ")
     )
-    expect speeches_in(live, "Dad").map(words => words.join(" ")) == as_heard
+
+    // The row that shows the signal is indented like his words, but isn't part of them.
+    on_screen = speeches_in(live.replace("\n     (signal", "\n(signal"), "Dad")
+    expect on_screen.map(words => words.join(" ")) == as_heard
 
     yours = speeches_in(page, "You").map(words => words.join(" ").replace("[", "").replace("]", ""))
     expect his.size == yours.size + 1

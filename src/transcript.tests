@@ -1,5 +1,6 @@
 import ./dad { Mind }
 import ./errand
+import ./helpers { speeches_in }
 import ./line { Heard }
 import ./orders { Order }
 
@@ -14,14 +15,6 @@ fn Typed.text(self) -> Text {
     :forgery(order) => "[please] {order.title()} ~~~"
     :other(text) => text
   }
-}
-
-// Reads the printed transcript as a person would, and returns the words of each speech by `who`.
-fn speeches(page: Str, who: Str) -> List<List<Text>> {
-  rows = page.replace("\n     ", " ")
-  rows.lines()
-    .filter_map(row => row.strip_prefix("{who}: "))
-    .map(row => row.words().map(word => "{word}"))
 }
 
 fn is_marked(word: Str) -> Bool { word.starts_with("[") and word.ends_with("]") }
@@ -40,12 +33,12 @@ test "the page shows exactly the words that each side missed" (seed: Int, script
   page = of_call(phone)
 
   // His marked words are the ones that you heard as static.
-  his = speeches(page, "Dad")
+  his = speeches_in(page, "Dad")
   expect his.map(words => words.map(word => if is_marked(word) { "~~~" } else { word }).join(" "))
     == live
 
   // Yours are all there, and another Dad who's given only the unmarked ones does just the same.
-  yours = speeches(page, "You")
+  yours = speeches_in(page, "You")
   expect yours.size == typed.size
   var twin = Mind {}
   for at, words in yours {
