@@ -667,3 +667,67 @@ test "a verb can come between no and the other one" (seed: u16) with scenarios {
     expect reply == if row == had_to_ask { lost_me } else { best_coat_searched }
   })
 }
+
+test "he can find the passport with his last second" with scenarios {
+  with_game(() => {
+    start = ["search the small suitcase in the loft", "[hall] [hall] [hall] hall"]
+    lines = start[..] + List.filled(23, Str("wait"))
+    _ = last_reply(7, lines, [obeyed("wait")], 8)
+    expect output_of("{unmarked(lines.join("\n"))}\nsearch the wooden tub in the cellar")
+      .contains("He's got his passport, with 0s of battery to spare.")
+  })
+}
+
+test "he searches a thing that he has fiddled with only if he missed part of its name"
+    with scenarios {
+  with_game(() => {
+    start = ["tidy the coffee tin in the kitchen", "look around"]
+    again = guessed("tidy the coffee tin", "that's what he always does with it")
+    _ = last_reply(8, start[..] + ["[search] the coffee tin"], [again], 85, :kitchen)
+
+    reason = "it had come up lately and fiddling with it hadn't helped"
+    searched = guessed("search the coffee tin", reason)
+    _ = last_reply(167, start[..] + ["[search] the [coffee] tin"], [searched], 90, :kitchen)
+  })
+}
+
+test "he asks for a room if he heard both up and down" with scenarios {
+  with_game(() => {
+    expect last_reply(32, ["kitchen", "go up and down to the [loft]"], [had_to_ask], 106, :kitchen)
+      == "Go where? Give me a room."
+  })
+}
+
+test "the up of tidy up stops him going down to make tea, but not up" with scenarios {
+  with_game(() => {
+    tea = guessed("make some tea", "he's a creature of habit")
+    _ = last_reply(23, ["loft", "[tidy] the [big] [trunk]"], [tea], 97, :kitchen)
+    expect last_reply(149, ["loft", "[tidy] up the [big] [trunk]"], [had_to_ask], 108, :loft)
+      == "Go on, I'm listening. What shall I do?"
+    _ = last_reply(18, ["cellar", "[tidy] up the [wooden] [tub]"], [tea], 96, :kitchen)
+  })
+}
+
+test "a second other stands if what he kept covers the pair" (seed: u16) with scenarios {
+  with_game(() => {
+    lines = ["search the winter coat", "the best coat", "the other one", "the other one"]
+    expect last_reply(seed, lines[..3], [had_to_ask], 101) == other_what
+    expect last_reply(seed, lines, [in_best_coat], 95) == best_coat_searched
+  })
+}
+
+test "to find a thing is to search it, so a chore after that loses him" (seed: u16) with scenarios {
+  with_game(() => {
+    expect last_reply(seed, ["find the best coat and tidy it"], [had_to_ask], 110) == lost_me
+    expect last_reply(seed, ["find the best coat and open it"], [in_best_coat], 110)
+      == best_coat_searched
+  })
+}
+
+test "a go and after an answer that can't go with it has him ask again" (seed: u16) with scenarios {
+  with_game(() => {
+    lines = ["the best coat", "remember it and go and search the winter coat"]
+    expect last_reply(seed, lines, [had_to_ask, rest_left], 102)
+      == "{what_with_best_coat} I'll leave the rest."
+  })
+}

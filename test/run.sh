@@ -30,6 +30,15 @@ expect_line "You: [search] [search] [wooden] [wooden] tub [tub]"
 seed=$(sed -n 's/^To play this call again, use --seed \([0-9]*\)\.$/\1/p' out)
 "$PROGRAM" --seed "$seed" < win | cmp - out
 
+# Input that can't be read ends the call with an error, and no transcript.
+code=0
+"$PROGRAM" < . > out 2> error || code=$?
+test "$code" = 1
+expect_line "YOU'RE BREAKING UP, DAD"
+expect_line "Dad: Hello? It's your dad. The taxi's on its way and I can't find my passport."
+grep -q '^breaking-up: ' error
+if grep -q 'THE CALL, FROM BOTH ENDS' out; then echo "expected no transcript"; exit 1; fi
+
 # A word of five megabytes, a line of a million words, and bytes that aren't text.
 {
   head -c 5000000 /dev/zero | tr '\0' x
