@@ -182,7 +182,7 @@ fn verb_at_risk(mind: Mind, words: [Word]) -> Verb? {
   var so_far = List<Word>()
   for piece in pieces[..pieces.size - 1] {
     // These are read again after each piece, so they leave out what may be a lot of punctuation.
-    so_far.extend(piece.filter_map(word => Word.of(language.bare(word))))
+    so_far.extend(piece.filter_map(word => Word.of(language.normalized(word))))
     if mind.verb_for_thing(so_far) is some(verb) {
       return if mind.verb_for_thing(words) == verb { none } else { verb }
     }

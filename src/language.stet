@@ -57,31 +57,31 @@ pub fn continues_a_place(word: Str) -> Bool {
 const apostrophes: [Str] = ["'", "’", "‘", "`", "´", "ʼ", "′"]
 
 // Drops capitals and the punctuation around a word.
-fn quoted(word: Str) -> Text {
+fn trimmed_lower(word: Str) -> Text {
   unicode.lower(unicode.trim_where(word, unicode.is_punctuation_or_symbol))
 }
 
-// Drops its apostrophes too.
-pub fn bare(word: Str) -> Text {
-  var plain = quoted(word)
+// The spelling that he looks a word up by, which has no apostrophes either.
+pub fn normalized(word: Str) -> Text {
+  var plain = trimmed_lower(word)
   for mark in apostrophes { plain = plain.replace(mark, "") }
   plain
 }
 
 // Gives one of his own words the apostrophes that it has in this line, if it's there.
 pub fn as_typed(word: Str, words: [Word]) -> Text {
-  claim if any typed in words { bare(typed) == word } {
-    any typed in words { bare(typed) == word and result == quoted(typed) }
+  claim if any typed in words { normalized(typed) == word } {
+    any typed in words { normalized(typed) == word and result == trimmed_lower(typed) }
   } else {
     result == word
   }
 
-  words.first_where(typed => bare(typed) == word).map(typed => quoted(typed)) else word
+  words.first_where(typed => normalized(typed) == word).map(typed => trimmed_lower(typed)) else word
 }
 
-pub fn is_joiner(word: Word) -> Bool { bare(word) is "and" | "then" }
+pub fn is_joiner(word: Word) -> Bool { normalized(word) is "and" | "then" }
 
-pub fn is_punctuation(word: Word) -> Bool { bare(word).is_empty() }
+pub fn is_punctuation(word: Word) -> Bool { normalized(word).is_empty() }
 
 // The words of a line that matter.
 pub data Gist {
@@ -146,7 +146,7 @@ pub fn gist_of_usual(said: [Text]) -> Gist {
 pub fn usual_words(words: [Word]) -> List<Text> {
   // Unless it's all a puzzled noise, each word keeps its place, and only five depend on the
   // words around them.
-  spec typed = words.map(word => bare(word)).filter(word => not word.is_empty())
+  spec typed = words.map(word => normalized(word)).filter(word => not word.is_empty())
   claim if is_puzzled_noise(typed) {
     result == ["repeat"]
   } else {
@@ -155,12 +155,12 @@ pub fn usual_words(words: [Word]) -> List<Text> {
 
   // A "don't" is never dropped, and never made up.
   claim (any word in result { word is "dont" | "not" | "never" })
-    == any word in words { bare(word) is "dont" | "not" | "never" }
+    == any word in words { normalized(word) is "dont" | "not" | "never" }
 
-  bare_words = words.map(word => bare(word)).filter(word => not word.is_empty())
-  if is_puzzled_noise(bare_words) { return ["repeat"] }
+  plain = words.map(word => normalized(word)).filter(word => not word.is_empty())
+  if is_puzzled_noise(plain) { return ["repeat"] }
 
-  List.filled_by(bare_words.size, at => word_in_context(bare_words, at))
+  List.filled_by(plain.size, at => word_in_context(plain, at))
 }
 
 // Whether he may take the word at this position for `usual`.
@@ -191,6 +191,9 @@ fn word_in_context(words: [Text], at: Size) -> Text {
     "say" if rest.first_where(next => next != word) == "whats" => "whats"  // "Say what's in it"
     "say" if asks_again(words, at) => "repeat"
     "you" | "hear" if checks_the_line(words, at) => "hello"
+
+    // "No" tells him to wait, which would go against the rest of "no, the other one". There it only
+    // puts him right, so it becomes a filler, which keeps the word's place and orders nothing.
     "no" if leads_to_other(rest) => "ok"
     else => usual_word(word)
   }
@@ -242,7 +245,7 @@ fn is_wording_of_a_job(words: [Text]) -> Bool {
 }
 
 fn is_job(word: Str) -> Bool {
-  Verb.search.has_word(word) or Verb.search.has_hint(word) or is_chore(word)
+  Verb.search.has_word(word) or Verb.search.has_hint(word) or is_tidy_fix_or_remember(word)
 }
 
 fn after_any(words: [Text], skipped: Str) -> [Text] {
@@ -374,7 +377,7 @@ fn asks_whats_in(words: [Text]) -> Bool {
     if word == "whats"
         and words.get(at + 1) is "in" | "inside"
         and not (words[..at].last_where(earlier => earlier != word) is some(verb)
-          and is_chore(verb)) {
+          and is_tidy_fix_or_remember(verb)) {
       return true
     }
   }
@@ -382,7 +385,7 @@ fn asks_whats_in(words: [Text]) -> Bool {
   false
 }
 
-pub fn is_chore(word: Str) -> Bool {
+pub fn is_tidy_fix_or_remember(word: Str) -> Bool {
   Verb.tidy.has_word(word) or Verb.fix.has_word(word) or Verb.remember.has_word(word)
 }
 
@@ -477,7 +480,6 @@ pub fn Gist.answers(self, start: Gist, room: Room) -> Bool {
   asked = start.options()
   fits = @options().any(order => asked.has(order))
   asked_about_things = asked.all(order => order.thing() is not none)
-  means_a_thing = @points_at is :inside | :thing
 
   // Some words that would be a whole instruction by themselves are an answer all the same.
   match @plain_order(room) {
@@ -485,12 +487,9 @@ pub fn Gist.answers(self, start: Gist, room: Room) -> Bool {
     :look if @points_at == :surroundings => false
     // "Have a look", "look around inside", "are you in it?"
     :look | :chat =>
-      asked_about_things and (means_a_thing or asked.any(order => @has_verb(order.verb())))
-    :repeat => fits and asked_about_things and means_a_thing  // "What's it say?"
-    // "The one in the kitchen", even if there's none there, or "the kitchen" after "search"
-    :go(there) if asked_about_things and not @has_verb(:go) and not @words.has("to") => @words.has(
-      "one"
-    ) or (fits and (means_a_thing or there == room or asked.any(order => order.room() != there)))
+      asked_about_things and (@points_at_a_thing() or asked.any(order => @has_verb(order.verb())))
+    :repeat => fits and asked_about_things and @points_at_a_thing()  // "What's it say?"
+    :go(there) => asked_about_things and @says_where_it_is(there, asked, fits, room)
     // "The kettle" after "fix what?", but not "put the kettle on"
     :read => asked_about_things and @is_bare_object() and has_each(asked, Thing.all)
     :tea => asked_about_things and @is_bare_object() and has_each(asked, Room.kitchen.things())
@@ -499,6 +498,20 @@ pub fn Gist.answers(self, start: Gist, room: Room) -> Bool {
     some(order) => asked.has(order) and @is_figure_of_speech(order)
   }
 }
+
+// Whether the name of `there` says where the thing that he asked about is, and not where to go.
+// `fits` is whether the thing could be there, and `here` is the room that he's in.
+fn Gist.says_where_it_is(self, there: Room, asked: [Order], fits: Bool, here: Room) -> Bool {
+  if @has_verb(:go) or @words.has("to") { return false }  // "Go kitchen", "to the kitchen"
+  if @words.has("one") { return true }  // "The one in the kitchen", even if there's none there
+  if not fits { return false }
+
+  narrows_the_choice = asked.any(order => order.room() != there)  // "Kitchen" after "search"
+  narrows_the_choice or there == here or @points_at_a_thing()
+}
+
+// True of "in the kitchen" and "have a look at it".
+fn Gist.points_at_a_thing(self) -> Bool { @points_at is :inside | :thing }
 
 fn Gist.is_bare_object(self) -> Bool { not @words.any(is_verb_for_object) }
 

@@ -73,7 +73,7 @@ pub spec fn passes_over_whats_in(said: [Text], order: Order) -> Bool {
 // Whether "what's in" starts at this position, and isn't what he's to tidy, fix or remember.
 pub spec fn asks_whats_in(said: [Text], at: Int) -> Bool {
   said.get(at) == "whats" and said.get(at + 1) is "in" | "inside" and every start, word in said {
-    if start < at and language.is_chore(word) {
+    if start < at and language.is_tidy_fix_or_remember(word) {
       any between, other in said { start < between < at and other != "whats" }
     }
   }
