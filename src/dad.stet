@@ -1,6 +1,7 @@
 // How Dad decides what to do. He's given only what he heard, and uses no random numbers.
 part dad_promises
 
+import ./dictionary { kind_of }
 import ./house { Room, Thing }
 import ./language { Gist, gist_of_usual }
 import ./line { Heard, Word }
@@ -105,11 +106,11 @@ pub fn Mind.choose(self, heard: Heard) -> Choice {
 
   // He never acts on a line with a word that he doesn't know, whether or not it crackled. He asks
   // about such a word as you typed it, unless there's a "don't" too, and about no other.
-  spec has_strange_word = any word in said { language.kind_of(word) == :strange }
+  spec has_strange_word = any word in said { kind_of(word) == :strange }
   claim if has_strange_word { result is :refrain | :ask(:strange_word(_)) }
   claim if result is :ask(:strange_word(word)) {
     any usual in said {
-      language.kind_of(usual) == :strange and word == language.as_typed(usual, heard.words)
+      kind_of(usual) == :strange and word == language.as_typed(usual, heard.words)
     }
   }
 
@@ -247,8 +248,7 @@ pub fn Mind.spell_out(self, heard: Heard) -> List<Text> {
     not verb.has_word(partner.adjective) and not verb.has_word(partner.noun)
   }
 
-  prove language.kind_of(partner.adjective) == :keyword
-    and language.kind_of(partner.noun) == :keyword
+  prove kind_of(partner.adjective) == :keyword and kind_of(partner.noun) == :keyword
   prove meaning.lacks_a_verb(named) == meaning.lacks_a_verb(said)
   prove if meaning.lacks_a_verb(so_far) { meaning.lacks_a_verb(named) }
   proof meaning.gist_shows_what_is_missing(gist_of_usual(so_far), so_far)

@@ -9,7 +9,7 @@ pub proof fn look_around_is_always_obeyed(mind: Mind, heard: Heard) {
 
   claim mind.choose(heard) == :obey(:look)
 
-  prove language.kind_of("look") == :keyword and language.kind_of("around") == :filler
+  prove kind_of("look") == :keyword and kind_of("around") == :filler
   prove meaning.gives(said, :look)
   prove every thing: Thing { not said.has(thing.adjective) and not said.has(thing.noun) }
   prove every order: Order {
@@ -27,10 +27,10 @@ pub proof fn say_that_again_is_always_obeyed(mind: Mind, heard: Heard) {
 
   claim mind.choose(heard) == :obey(:repeat)
 
-  prove language.kind_of("repeat") == :keyword
-  prove language.kind_of("that") == :filler
-  prove language.kind_of("it") == :filler
-  prove language.kind_of("again") == :filler
+  prove kind_of("repeat") == :keyword
+  prove kind_of("that") == :filler
+  prove kind_of("it") == :filler
+  prove kind_of("again") == :filler
   prove every verb: Verb { meaning.says(said, verb) == (verb == :repeat) }
   prove meaning.gives(said, :repeat)
   prove every order: Order {
@@ -118,10 +118,8 @@ pub proof fn the_other_one_gets_the_last_verb(mind: Mind, heard: Heard, job: Ord
     and order.thing() == last.partner()
 
   spec said = mind.spell_out(heard)
-  prove language.kind_of("ok") == :filler
-    and language.kind_of("the") == :filler
-    and language.kind_of("one") == :filler
-  prove language.kind_of("other") == :keyword and language.kind_of(last.noun) == :keyword
+  prove kind_of("ok") == :filler and kind_of("the") == :filler and kind_of("one") == :filler
+  prove kind_of("other") == :keyword and kind_of(last.noun) == :keyword
   prove every verb: Verb { not verb.has_word(last.noun) }
   prove meaning.lacks_a_verb(usual)
   prove said.has(job.verb().name)

@@ -1,57 +1,10 @@
 // What words mean to Dad, before he does any guessing.
 import unicode
+import ./dictionary { Pointer, kind_of, pointer }
 import ./house { Room, Thing }
 import ./line { Word }
 import ./meaning
 import ./orders { Order, Verb }
-
-// Words that make no difference to an instruction that has its verb and names a thing. One that
-// could, such as "out", "from" or "under", mustn't be added, because Dad would then misinterpret a
-// line that he heard whole.
-const fillers: [Str] = [
-  "a", "about", "again", "an", "and", "around", "at", "back", "can", "carefully", "could", "cup",
-  "dad", "do", "does", "down", "downstairs", "for", "have", "here", "i", "in", "inside", "into",
-  "it", "just", "key", "lets", "make", "me", "my", "need", "now", "of", "ok", "okay", "on", "one",
-  "passport", "please", "put", "quick", "quickly", "right", "room", "round", "so", "some", "take",
-  "that", "the", "then", "there", "this", "through", "to", "up", "upstairs", "want", "well", "what",
-  "will", "would", "yes", "you", "your", "youre",
-]
-
-const negatives: [Str] = ["dont", "not", "never"]
-
-table usual_word(word: Str) -> Str {
-  "attic"               => "loft"
-  "basement"            => "cellar"
-  "hallway"             => "hall"
-  "living" or "sitting" => "lounge"
-  "office"              => "study"
-  "gray"                => "grey"
-  "large"               => "big"
-  "little"              => "small"
-  else                  => word
-}
-
-// What a filler points at, which matters when the line names nothing.
-pub type Pointer = surroundings | inside | thing
-
-pub table pointer(word: Str) -> Pointer? {
-  "around" or "round" or "about" or "here" or "room" => :surroundings
-  "in" or "inside" or "into" or "through" => :inside
-  "it" or "one"                           => :thing
-  else                                    => none
-}
-
-// "Room" can say where a thing is after one of these, as in "in this room" or "the living room
-// one".
-pub fn starts_a_place(word: Str) -> Bool {
-  word is "in" | "inside" or Room.from_name(word) is not none
-}
-
-// These can come in between. "Room" is one, since it may be said twice.
-pub fn continues_a_place(word: Str) -> Bool {
-  word is "the" | "this" | "that" | "a" | "my" | "your" | "back" | "upstairs" | "downstairs"
-    | "room"
-}
 
 // Keyboards and autocorrection give all of these for an apostrophe.
 const apostrophes: [Str] = ["'", "’", "‘", "`", "´", "ʼ", "′"]
@@ -91,35 +44,6 @@ pub data Gist {
   words: List<Text> = [],      // all of them, since the small ones can change the sense
   is_negative: Bool = false,
   strange_word: Text? = none,  // the first that Dad doesn't know
-}
-
-fn is_keyword(word: Str) -> Bool {
-  Verb.all.any(verb => verb.has_word(word))
-    or Room.from_name(word) is not none
-    or Thing.all.any(thing => thing.is_called(word))
-    or word == "other"
-}
-
-// Whether the word makes an instruction of "the note" or "the kettle", as "on" does in "kettle on".
-pub fn is_verb_for_object(word: Str) -> Bool {
-  word is "read" | "make" | "put" | "have" | "on" or kind_of(word) is :hint(:go | :search | :repeat)
-}
-
-pub type Kind = keyword | hint(Verb) | negative | filler | strange
-
-pub fn kind_of(word: Str) -> Kind {
-  // No verb, room or name is ever passed over.
-  claim every order: Order {
-    if belongs_to(word, order) { result == :keyword }
-  }
-
-  // Nor is a "don't".
-  claim (result == :negative) == (word is "dont" | "not" | "never")
-
-  if is_keyword(word) { return :keyword }
-  if Verb.all.first_where(verb => verb.has_hint(word)) is some(verb) { return :hint(verb) }
-  if negatives.has(word) { return :negative }
-  if fillers.has(word) { :filler } else { :strange }
 }
 
 pub fn gist_of(words: [Word]) -> Gist {
@@ -166,7 +90,7 @@ pub fn usual_words(words: [Word]) -> List<Text> {
 // Whether he may take the word at this position for `usual`.
 spec fn stands_for(usual: Str, typed: [Text], at: Int) -> Bool {
   word = typed.get(at) else return false
-  usual == usual_word(word)
+  usual == dictionary.usual_word(word)
     or (word == "look"
       and usual == "search"
       and any next in typed[at + 1..] { pointer(next) == :inside })
@@ -195,7 +119,7 @@ fn word_in_context(words: [Text], at: Size) -> Text {
     // "No" tells him to wait, which would go against the rest of "no, the other one". There it only
     // puts him right, so it becomes a filler, which keeps the word's place and orders nothing.
     "no" if leads_to_other(rest) => "ok"
-    else => usual_word(word)
+    else => dictionary.usual_word(word)
   }
 }
 
@@ -218,7 +142,7 @@ fn ends_in_a_subject(words: [Text]) -> Bool {
 }
 
 fn can_come_before_again(word: Str) -> Bool {
-  word == "say" or (fillers.has(word) and word is not "again" | "and" | "then")
+  word == "say" or (dictionary.fillers.has(word) and word is not "again" | "and" | "then")
 }
 
 // Whether "hear me" or "you hear me" starts here, with any word repeated, and not after a "can't".
@@ -241,11 +165,14 @@ fn leads_to_other(words: [Text]) -> Bool {
 
 // Whether the words say to search, tidy, fix or remember, and have no name or other strong verb.
 fn is_wording_of_a_job(words: [Text]) -> Bool {
-  words.any(is_job) and words.all(word => is_job(word) or not is_keyword(usual_word(word)))
+  words.any(is_job)
+    and words.all(word => is_job(word) or not dictionary.is_keyword(dictionary.usual_word(word)))
 }
 
 fn is_job(word: Str) -> Bool {
-  Verb.search.has_word(word) or Verb.search.has_hint(word) or is_tidy_fix_or_remember(word)
+  Verb.search.has_word(word)
+    or Verb.search.has_hint(word)
+    or dictionary.is_tidy_fix_or_remember(word)
 }
 
 fn after_any(words: [Text], skipped: Str) -> [Text] {
@@ -285,23 +212,15 @@ pub fn Gist.after(self, start: Gist) -> Gist {
 pub fn Gist.without_adjectives(self) -> Gist {
   Gist {
     ..self,
-    keywords: @keywords.filter(word => not is_adjective(word)),
-    words: @words.filter(word => not is_adjective(word)),
+    keywords: @keywords.filter(word => not dictionary.is_adjective(word)),
+    words: @words.filter(word => not dictionary.is_adjective(word)),
   }
 }
 
-fn is_adjective(word: Str) -> Bool { Thing.all.any(thing => thing.adjective == word) }
-
-// Whether the word could be part of an instruction to do this. Until it's spelled out, "other"
-// could be any thing.
-pub fn belongs_to(word: Str, order: Order) -> Bool {
-  order.verb().has_word(word)
-    or (order.room() is some(room) and room.name == word)
-    or (order.thing() is some(thing) and (thing.is_called(word) or word == "other"))
-}
-
 // Whether the order goes against none of the keywords.
-pub fn Gist.allows(self, order: Order) -> Bool { @keywords.all(word => belongs_to(word, order)) }
+pub fn Gist.allows(self, order: Order) -> Bool {
+  @keywords.all(word => dictionary.belongs_to(word, order))
+}
 
 pub fn Gist.has_verb(self, verb: Verb) -> Bool {
   @hints.has(verb) or @keywords.any(word => verb.has_word(word))
@@ -377,16 +296,12 @@ fn asks_whats_in(words: [Text]) -> Bool {
     if word == "whats"
         and words.get(at + 1) is "in" | "inside"
         and not (words[..at].last_where(earlier => earlier != word) is some(verb)
-          and is_tidy_fix_or_remember(verb)) {
+          and dictionary.is_tidy_fix_or_remember(verb)) {
       return true
     }
   }
 
   false
-}
-
-pub fn is_tidy_fix_or_remember(word: Str) -> Bool {
-  Verb.tidy.has_word(word) or Verb.fix.has_word(word) or Verb.remember.has_word(word)
 }
 
 // True of "try the coat on", whose small words could give this order about a thing another sense.
@@ -409,7 +324,8 @@ fn has_stray_room(words: [Text]) -> Bool {
     invariant is_in_place == meaning.ends_a_place(words, at)
 
     if word == "room" and not is_in_place { return true }
-    is_in_place = starts_a_place(word) or (is_in_place and continues_a_place(word))
+    is_in_place =
+      dictionary.starts_a_place(word) or (is_in_place and dictionary.continues_a_place(word))
   }
 
   false
@@ -513,7 +429,7 @@ fn Gist.says_where_it_is(self, there: Room, asked: [Order], fits: Bool, here: Ro
 // True of "in the kitchen" and "have a look at it".
 fn Gist.points_at_a_thing(self) -> Bool { @points_at is :inside | :thing }
 
-fn Gist.is_bare_object(self) -> Bool { not @words.any(is_verb_for_object) }
+fn Gist.is_bare_object(self) -> Bool { not @words.any(dictionary.is_verb_for_object) }
 
 fn has_each(asked: [Order], things: [Thing]) -> Bool {
   claim result == every thing: Thing {

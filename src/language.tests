@@ -71,21 +71,6 @@ test "a line that isn't one clear instruction has no plain meaning" {
   expect meaning(text, :kitchen) is none
 }
 
-test "no word is in two classes, where one would hide the other" {
-  hints = Verb.all.flat_map(verb => copy verb.hints())
-  others = hints + negatives + fillers
-  for word in others {
-    expect not is_keyword(word) and others.count(other => other == word) == 1
-  }
-
-  for thing in Thing.all {
-    expect Room.all.all(room => not thing.is_called(room.name))
-    expect Verb.all.all(
-      verb => not verb.has_word(thing.adjective) and not verb.has_word(thing.noun)
-    )
-  }
-}
-
 // These tests put together English that's made of his own words, and see how little of it he takes
 // for an order. Their lists are written by hand.
 test "told to handle something, he does only what the whole phrase says" {

@@ -3,8 +3,9 @@
 // way.
 part meaning_proofs
 
+import ./dictionary { Pointer, belongs_to, kind_of }
 import ./house { Room, Thing }
-import ./language { Gist, Pointer, belongs_to, kind_of }
+import ./language { Gist }
 import ./orders { Order, Verb }
 
 // Whether the words give this order, and no other that would do as well for someone in this room.
@@ -73,7 +74,7 @@ pub spec fn passes_over_whats_in(said: [Text], order: Order) -> Bool {
 // Whether "what's in" starts at this position, and isn't what he's to tidy, fix or remember.
 pub spec fn asks_whats_in(said: [Text], at: Int) -> Bool {
   said.get(at) == "whats" and said.get(at + 1) is "in" | "inside" and every start, word in said {
-    if start < at and language.is_tidy_fix_or_remember(word) {
+    if start < at and dictionary.is_tidy_fix_or_remember(word) {
       any between, other in said { start < between < at and other != "whats" }
     }
   }
@@ -82,8 +83,8 @@ pub spec fn asks_whats_in(said: [Text], at: Int) -> Bool {
 // Whether the word at this position ends a phrase such as "in this room" or "living room".
 pub spec fn ends_a_place(said: [Text], at: Int) -> Bool {
   any start, word in said {
-    start < at and language.starts_a_place(word) and every between, other in said {
-      if start < between < at { language.continues_a_place(other) }
+    start < at and dictionary.starts_a_place(word) and every between, other in said {
+      if start < between < at { dictionary.continues_a_place(other) }
     }
   }
 }
@@ -92,7 +93,7 @@ pub spec fn ends_a_place(said: [Text], at: Int) -> Bool {
 // room".
 pub spec fn is_done_to_the_room(said: [Text], verb: Verb, thing: Thing) -> Bool {
   (any at, word in said { word == "room" and follows(said, at, verb) }) and every at, word in said {
-    if thing.is_called(word) or language.pointer(word) == :thing { not follows(said, at, verb) }
+    if thing.is_called(word) or dictionary.pointer(word) == :thing { not follows(said, at, verb) }
   }
 }
 
@@ -148,7 +149,7 @@ pub spec fn is_answer_too(said: [Text], order: Order, asked: [Order], room: Room
         or ((any option in asked { agrees_with(said, option) })
           and (at_thing or there == room or any option in asked { option.room() != there })))
     // "The kettle" after "fix what?" or "fix the kitchen", unless it comes with a verb of its own
-    :read | :tea => (every word in said { not language.is_verb_for_object(word) })
+    :read | :tea => (every word in said { not dictionary.is_verb_for_object(word) })
       and every thing: Thing {
         if order == :read or thing.room == :kitchen {
           any option in asked { option.thing() == thing }
@@ -187,7 +188,7 @@ spec fn last_pointer(said: [Text]) -> Pointer? {
   if last == "look" {
     none
   } else {
-    language.pointer(last) else last_pointer(said[..said.size - 1])
+    dictionary.pointer(last) else last_pointer(said[..said.size - 1])
   }
 }
 
