@@ -3,10 +3,11 @@ part dad_promises
 
 import ./dictionary { kind_of }
 import ./house { Room, Thing }
-import ./language { Gist, gist_of_usual }
 import ./line { Heard, Word }
 import ./meaning { is_figure_of_speech, means, passes_over_whats_in }
 import ./orders { Order, Verb }
+import ./paraphrase { usual_words }
+import ./reading { Gist, gist_of_usual }
 
 const max_topics = 3
 
@@ -110,7 +111,7 @@ pub fn Mind.choose(self, heard: Heard) -> Choice {
   claim if has_strange_word { result is :refrain | :ask(:strange_word(_)) }
   claim if result is :ask(:strange_word(word)) {
     any usual in said {
-      kind_of(usual) == :strange and word == language.as_typed(usual, heard.words)
+      kind_of(usual) == :strange and word == paraphrase.as_typed(usual, heard.words)
     }
   }
 
@@ -137,7 +138,7 @@ pub fn Mind.choose(self, heard: Heard) -> Choice {
 
   if gist.is_negative { return :refrain }
   if gist.strange_word is some(word) {
-    return :ask(:strange_word(language.as_typed(word, heard.words)))
+    return :ask(:strange_word(paraphrase.as_typed(word, heard.words)))
   }
 
   if gist.keywords.has("other") { return :ask(:other_what) }
@@ -207,7 +208,7 @@ pub spec fn Mind.is_scrap_of_answer(self, said: [Text]) -> Bool {
 
 // The line in his usual words, with the name and any verb that "other" stands for.
 pub fn Mind.spell_out(self, heard: Heard) -> List<Text> {
-  spec usual = language.usual_words(heard.words)
+  spec usual = usual_words(heard.words)
 
   // No word but "other" is ever dropped, and a line without it is left as it is.
   claim every word in usual { word == "other" or result.has(word) }
@@ -229,7 +230,7 @@ pub fn Mind.spell_out(self, heard: Heard) -> List<Text> {
       }
   }
 
-  said = language.usual_words(heard.words)
+  said = usual_words(heard.words)
   if not said.has("other") { return said }
   job = @job_for_other(said) else return said
   partner = job.thing()?.partner() else return said
@@ -343,7 +344,7 @@ pub fn Mind.would_drop_answer(self, answer: [Word], next: [Word]) -> Bool {
   asked = @unfinished?.as_asked().options() else return false
   verb = @verb_for_thing(answer) else return false
   asked.any(order => order.verb() != verb)
-    and not language.gist_of(answer + next).options().any(order => asked.has(order))
+    and not reading.gist_of(answer + next).options().any(order => asked.has(order))
 }
 
 // Whether the word is in this line, or in an earlier part of the same instruction.

@@ -3,7 +3,7 @@ part of dad
 
 // These are never answers, whatever he has asked.
 pub proof fn look_around_is_always_obeyed(mind: Mind, heard: Heard) {
-  spec said = language.usual_words(heard.words)
+  spec said = usual_words(heard.words)
 
   require said == ["look", "around"]
 
@@ -21,7 +21,7 @@ pub proof fn look_around_is_always_obeyed(mind: Mind, heard: Heard) {
 }
 
 pub proof fn say_that_again_is_always_obeyed(mind: Mind, heard: Heard) {
-  spec said = language.usual_words(heard.words)
+  spec said = usual_words(heard.words)
 
   require said is ["repeat", "that" | "it", "again"]  // "say that again", in his usual words
 
@@ -44,7 +44,7 @@ pub proof fn say_that_again_is_always_obeyed(mind: Mind, heard: Heard) {
 // Whatever else is in the line or lost from it, he acts on "other" only by doing something to the
 // last thing's partner.
 pub proof fn other_is_only_ever_the_partner(mind: Mind, heard: Heard, order: Order) {
-  require language.usual_words(heard.words).has("other"), mind.choose(heard).order() == order
+  require usual_words(heard.words).has("other"), mind.choose(heard).order() == order
 
   claim mind.last_job?.thing() is some(last)
     and order.thing() is some(thing)
@@ -58,14 +58,14 @@ pub proof fn other_is_only_ever_the_partner(mind: Mind, heard: Heard, order: Ord
 
 // In a line without "other", it makes no difference what his last job was.
 pub proof fn last_job_matters_only_to_other(mind: Mind, heard: Heard, job: Order?) {
-  require not language.usual_words(heard.words).has("other")
+  require not usual_words(heard.words).has("other")
 
   claim Mind { ..mind, last_job: job }.choose(heard) == mind.choose(heard)
 }
 
 // While he's asking about other things, he never acts on "other" without the last thing's noun.
 pub proof fn other_is_asked_about_if_in_doubt(mind: Mind, heard: Heard, start: Gist, last: Thing) {
-  spec usual = language.usual_words(heard.words)
+  spec usual = usual_words(heard.words)
 
   require mind.last_job?.thing() == last, mind.unfinished == start
   require usual.has("other"), meaning.is_usable(usual), not usual.has(last.noun)
@@ -76,7 +76,7 @@ pub proof fn other_is_asked_about_if_in_doubt(mind: Mind, heard: Heard, start: G
 
 // Otherwise it goes just as it does by name, whether or not the line crackled.
 pub proof fn search_the_other_one_is_always_obeyed(mind: Mind, heard: Heard, last: Thing) {
-  spec usual = language.usual_words(heard.words)
+  spec usual = usual_words(heard.words)
 
   require mind.last_job?.thing() == last
   require usual is ["search", "the", "other", "one"] | ["search", "other"]
@@ -107,7 +107,7 @@ pub proof fn search_the_other_one_is_always_obeyed(mind: Mind, heard: Heard, las
 
 // This supposes that he has no question open, since an earlier part could have a verb of its own.
 pub proof fn the_other_one_gets_the_last_verb(mind: Mind, heard: Heard, job: Order, last: Thing) {
-  spec usual = language.usual_words(heard.words)
+  spec usual = usual_words(heard.words)
 
   require mind.last_job == job, job.thing() == last, mind.unfinished is none
   require usual.has("other"),

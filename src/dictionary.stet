@@ -1,5 +1,4 @@
-// What each word means to Dad by itself. His reading of a line and src/meaning.stet both rest on
-// it.
+// What each word means to Dad by itself. Both src/reading.stet and src/meaning.stet rest on this.
 import ./house { Room, Thing }
 import ./orders { Order, Verb }
 

@@ -2,10 +2,11 @@
 // heard.
 import ./dad { Choice, Mind }
 import ./house { Room }
-import ./language { gist_of }
 import ./line { Heard, Word }
 import ./meaning
 import ./orders { Verb }
+import ./paraphrase { usual_words }
+import ./reading { gist_of }
 
 const max_steps = 3
 
@@ -39,7 +40,7 @@ pub fn Step.is_out_of_reach(self) -> Bool {
 
 // The steps that he would take for a line, if none of them stopped him.
 pub fn plan(mind: Mind, heard: Heard) -> List<Step> {
-  spec said = language.usual_words(heard.words)
+  spec said = usual_words(heard.words)
   spec parts = cut_into_steps(mind, heard.words)
 
   // He never acts on any of a line that has a "don't" or a word that he doesn't know, and never on
@@ -119,7 +120,7 @@ pub fn plan(mind: Mind, heard: Heard) -> List<Step> {
 pub fn known_plan(mind: Mind, heard: Heard) -> List<Step>? { plan(mind, heard) }
 
 spec fn has_no_joiner(words: [Word]) -> Bool {
-  every word in words { not language.is_joiner(word) }
+  every word in words { not paraphrase.is_joiner(word) }
 }
 
 // Whether he chose and remembers just what he would have if the step had been a line of its own.
@@ -131,7 +132,7 @@ spec fn Step.is_taken_alone(self) -> Bool {
 spec fn has_its_verb(taken: [Word], words: [Word], last: Step) -> Bool {
   if last.choice.order() is some(order)
       and order.thing() is not none
-      and meaning.is_thing_with_no_verb(language.usual_words(pieces_of(words)[0])) {
+      and meaning.is_thing_with_no_verb(usual_words(pieces_of(words)[0])) {
     taken.size > 0 and order.verb().has_word(taken[0]) and taken[1..] == words
   } else {
     keeps_its_verb(taken, words, last.after)
@@ -153,7 +154,7 @@ fn with_verb(words: [Word], last: Step) -> List<Word> {
 
   opening = pieces_of(words)[0]
   gist = gist_of(opening)
-  proof meaning.gist_shows_what_is_missing(gist, language.usual_words(opening))
+  proof meaning.gist_shows_what_is_missing(gist, usual_words(opening))
   order = last.choice.order() else return with_verb_kept(words, last.after)
   if order.thing() is none or not gist.has_thing() or not gist.has_no_verb() {
     return with_verb_kept(words, last.after)
@@ -182,7 +183,7 @@ fn verb_at_risk(mind: Mind, words: [Word]) -> Verb? {
   var so_far = List<Word>()
   for piece in pieces[..pieces.size - 1] {
     // These are read again after each piece, so they leave out what may be a lot of punctuation.
-    so_far.extend(piece.filter_map(word => Word.of(language.normalized(word))))
+    so_far.extend(piece.filter_map(word => Word.of(paraphrase.normalized(word))))
     if mind.verb_for_thing(so_far) is some(verb) {
       return if mind.verb_for_thing(words) == verb { none } else { verb }
     }
@@ -225,11 +226,11 @@ fn pieces_of(words: [Word]) -> List<List<Word>> {
 
   var pieces = List<List<Word>>(), current = List<Word>(), has_word = false
   for word in words {
-    if language.is_joiner(word) {
+    if paraphrase.is_joiner(word) {
       if has_word { pieces.push(replace(edit current, [])) }
       has_word = false
     } else {
-      has_word = has_word or not language.is_punctuation(word)
+      has_word = has_word or not paraphrase.is_punctuation(word)
     }
 
     current.push(word)

@@ -5,8 +5,8 @@ part meaning_proofs
 
 import ./dictionary { Pointer, belongs_to, kind_of }
 import ./house { Room, Thing }
-import ./language { Gist }
 import ./orders { Order, Verb }
+import ./reading { Gist }
 
 // Whether the words give this order, and no other that would do as well for someone in this room.
 pub spec fn means(said: [Text], order: Order, room: Room) -> Bool {

@@ -226,7 +226,6 @@ pub proof fn verb_and_name_are_plain(said: [Text], order: Order, thing: Thing, r
   prove kind_of("ok") == :filler and kind_of("the") == :filler and kind_of("one") == :filler
   prove order.verb().has_word(order.verb().name)
   prove every word in said { kind_of(word) == :filler or belongs_to(word, order) }
-
   prove every word in said { kind_of(word) is :filler | :keyword }
   prove every word in said { not Verb.go.has_word(word) }
   prove every other: Order {
