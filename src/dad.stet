@@ -3,7 +3,7 @@ part dad_promises
 
 import ./dictionary { kind_of }
 import ./house { Room, Thing }
-import ./line { Heard, Word }
+import ./line { Heard }
 import ./meaning { is_figure_of_speech, means, passes_over_whats_in }
 import ./orders { Order, Verb }
 import ./paraphrase { usual_words }
@@ -300,10 +300,10 @@ fn with_name(said: [Text], thing: Thing) -> List<Text> {
   named
 }
 
-fn Mind.gist_of(self, heard: Heard) -> Gist { gist_of_usual(@spell_out(heard)) }
+pub fn Mind.gist_of(self, heard: Heard) -> Gist { gist_of_usual(@spell_out(heard)) }
 
 // An answer is read together with the words that he asked about, and any other line by itself.
-fn Mind.instruction_so_far(self, gist: Gist) -> Gist {
+pub fn Mind.instruction_so_far(self, gist: Gist) -> Gist {
   claim every word in gist.words { result.words.has(word) }
   claim every word in result.words {
     gist.words.has(word) or (@unfinished is some(start) and start.words.has(word))
@@ -320,31 +320,6 @@ pub fn Mind.is_completed_by(self, gist: Gist) -> Bool {
   gist.answers(start, @room)
     and whole.plain_order(@room) is some(order)
     and not whole.passes_over_whats_in(order)
-}
-
-// What he would have been told to do to a thing if the line ended here, even if he'd still have to
-// ask which. Words such as "right" tell him nothing, whatever he has asked.
-pub fn Mind.verb_for_thing(self, words: [Word]) -> Verb? {
-  gist = @gist_of(Heard { words, crackled: false })
-  if gist.keywords.is_empty() and not gist.has_verb(:search) { return none }
-  instruction = @instruction_so_far(gist)
-  options = instruction.options()
-  verb = try options.first()?.verb()
-  is_settled = options.all(order => order.thing() is not none and order.verb() == verb)
-
-  // A room stands for a thing only in an answer, so "find the kitchen and go" is still a walk.
-  has_thing = instruction.has_thing() or (instruction != gist and instruction.has_name())
-  if is_settled and has_thing { verb } else { none }
-}
-
-// Whether `answer` has the verb that his question lacked, and with `next` would be about something
-// else. After "the coat", that's true of "search it" with "and the top drawer", but not with "and
-// the best one".
-pub fn Mind.would_drop_answer(self, answer: [Word], next: [Word]) -> Bool {
-  asked = @unfinished?.as_asked().options() else return false
-  verb = @verb_for_thing(answer) else return false
-  asked.any(order => order.verb() != verb)
-    and not reading.gist_of(answer + next).options().any(order => asked.has(order))
 }
 
 // Whether the word is in this line, or in an earlier part of the same instruction.

@@ -1,5 +1,7 @@
 // The steps that Dad takes for one line. Like the rest of his thinking, they come only from what he
 // heard.
+part errand_verbs
+
 import ./dad { Choice, Mind }
 import ./house { Room }
 import ./line { Heard, Word }
@@ -103,14 +105,12 @@ pub fn plan(mind: Mind, heard: Heard) -> List<Step> {
         }
     }
 
-    // He can't tell which step crackled.
-    crackled = heard.crackled
-    step = match steps.last() {
-      some(last) => Step(last.after, Heard { words: with_verb(words, last), crackled })
-      none => Step(mind, Heard { words: with_verb_kept(words, mind), crackled })
-    }
+    last: read Step? = steps.last()
+    before = if last is some(step) { step.after } else { mind }
 
-    steps.push(step)
+    // He can't tell which step crackled.
+    taken = Heard { words: with_its_verb(words, before, last), crackled: heard.crackled }
+    steps.push(Step(before, taken))
   }
 
   steps
@@ -128,70 +128,6 @@ spec fn Step.is_taken_alone(self) -> Bool {
   @choice == @before.choose(@heard) and @after == @before.after(@heard)
 }
 
-// Whether `taken` is these words, after the last step's verb if and only if they need it.
-spec fn has_its_verb(taken: [Word], words: [Word], last: Step) -> Bool {
-  if last.choice.order() is some(order)
-      and order.thing() is not none
-      and meaning.is_thing_with_no_verb(usual_words(pieces_of(words)[0])) {
-    taken.size > 0 and order.verb().has_word(taken[0]) and taken[1..] == words
-  } else {
-    keeps_its_verb(taken, words, last.after)
-  }
-}
-
-// Whether `taken` is these words, after any verb that would otherwise be lost.
-spec fn keeps_its_verb(taken: [Word], words: [Word], mind: Mind) -> Bool {
-  match verb_at_risk(mind, words) {
-    some(verb) => taken.size > 0 and verb.has_word(taken[0]) and taken[1..] == words
-    none => taken == words
-  }
-}
-
-// A step that has a thing and no verb takes the verb of the one before, if that was about a thing.
-// Only its first piece counts, or "and the best coat, then tidy up" would never be searched.
-fn with_verb(words: [Word], last: Step) -> List<Word> {
-  claim has_its_verb(result, words, last)
-
-  opening = pieces_of(words)[0]
-  gist = gist_of(opening)
-  proof meaning.gist_shows_what_is_missing(gist, usual_words(opening))
-  order = last.choice.order() else return with_verb_kept(words, last.after)
-  if order.thing() is none or not gist.has_thing() or not gist.has_no_verb() {
-    return with_verb_kept(words, last.after)
-  }
-
-  // "Search" in place of "try" would lose the figure of speech in "... and the best coat on".
-  is_try = order is :search(_) and last.before.has_heard("try", last.heard)
-  verb = if is_try { "try" } else { order.verb().name }
-  [Word(verb)] + words
-}
-
-// Spells out a verb that's at risk, so that he hears both it and the one that would replace it.
-fn with_verb_kept(words: [Word], mind: Mind) -> List<Word> {
-  claim keeps_its_verb(result, words, mind)
-
-  verb = verb_at_risk(mind, words) else return words
-  [Word(verb.name)] + words
-}
-
-// The verb that a thing has before an "and" or "then", if it wouldn't have it by the end. That can
-// happen to one from his question or from "other", and to a weak one such as "find".
-fn verb_at_risk(mind: Mind, words: [Word]) -> Verb? {
-  claim if has_no_joiner(words) { result is none }
-
-  pieces = pieces_of(words)
-  var so_far = List<Word>()
-  for piece in pieces[..pieces.size - 1] {
-    // These are read again after each piece, so they leave out what may be a lot of punctuation.
-    so_far.extend(piece.filter_map(word => Word.of(paraphrase.normalized(word))))
-    if mind.verb_for_thing(so_far) is some(verb) {
-      return if mind.verb_for_thing(words) == verb { none } else { verb }
-    }
-  }
-
-  none
-}
-
 // The words of each step in a line. A piece that isn't a step joins the one before, or else the
 // first.
 fn cut_into_steps(mind: Mind, words: [Word]) -> List<List<Word>> {
@@ -205,7 +141,7 @@ fn cut_into_steps(mind: Mind, words: [Word]) -> List<List<Word>> {
     invariant steps.flat_map(step => step) + current == pieces[..at].flat_map(done => done)
 
     if is_step(mind, piece, not has_step) {
-      if has_step or (at > 0 and mind.would_drop_answer(current, piece)) {
+      if has_step or (at > 0 and would_drop_answer(mind, current, piece)) {
         steps.push(replace(edit current, []))
       }
 
@@ -247,4 +183,14 @@ fn is_step(mind: Mind, piece: [Word], is_first: Bool) -> Bool {
   if is_first and mind.is_completed_by(gist) { return true }
   order = gist.plain_order(mind.room)
   order == :read or (order == :look and not gist.is_bare_look())
+}
+
+// Whether `answer` has the verb that his question lacked, and with `next` would be about something
+// else. After "the coat", that's true of "search it" with "and the top drawer", but not with "and
+// the best one".
+fn would_drop_answer(mind: Mind, answer: [Word], next: [Word]) -> Bool {
+  asked = mind.unfinished?.as_asked().options() else return false
+  verb = verb_for_thing(mind, answer) else return false
+  asked.any(order => order.verb() != verb)
+    and not gist_of(answer + next).options().any(order => asked.has(order))
 }
