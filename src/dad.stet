@@ -313,15 +313,6 @@ pub fn Mind.instruction_so_far(self, gist: Gist) -> Gist {
   if gist.answers(start, @room) { gist.after(start) } else { gist }
 }
 
-// Whether these words are all that was missing from the instruction that he has asked about.
-pub fn Mind.is_completed_by(self, gist: Gist) -> Bool {
-  start = @unfinished?.as_asked() else return false
-  whole = gist.after(start)
-  gist.answers(start, @room)
-    and whole.plain_order(@room) is some(order)
-    and not whole.passes_over_whats_in(order)
-}
-
 // Whether the word is in this line, or in an earlier part of the same instruction.
 pub fn Mind.has_heard(self, word: Str, heard: Heard) -> Bool {
   spec said = @spell_out(heard)

@@ -1,6 +1,6 @@
 // The steps that Dad takes for one line. Like the rest of his thinking, they come only from what he
 // heard.
-part errand_verbs
+part errand_cuts, errand_verbs
 
 import ./dad { Choice, Mind }
 import ./house { Room }
@@ -8,7 +8,7 @@ import ./line { Heard, Word }
 import ./meaning
 import ./orders { Verb }
 import ./paraphrase { usual_words }
-import ./reading { gist_of }
+import ./reading { Gist, gist_of }
 
 const max_steps = 3
 
@@ -126,71 +126,4 @@ spec fn has_no_joiner(words: [Word]) -> Bool {
 // Whether he chose and remembers just what he would have if the step had been a line of its own.
 spec fn Step.is_taken_alone(self) -> Bool {
   @choice == @before.choose(@heard) and @after == @before.after(@heard)
-}
-
-// The words of each step in a line. A piece that isn't a step joins the one before, or else the
-// first.
-fn cut_into_steps(mind: Mind, words: [Word]) -> List<List<Word>> {
-  // No word is dropped or moved.
-  claim result.size >= 1 and result.flat_map(step => step) == words
-  claim if has_no_joiner(words) { result.size == 1 }
-
-  var steps = List<List<Word>>(), current = List<Word>(), has_step = false
-  pieces = pieces_of(words)
-  for at, piece in pieces {
-    invariant steps.flat_map(step => step) + current == pieces[..at].flat_map(done => done)
-
-    if is_step(mind, piece, not has_step) {
-      if has_step or (at > 0 and would_drop_answer(mind, current, piece)) {
-        steps.push(replace(edit current, []))
-      }
-
-      has_step = true
-    }
-
-    current.extend(piece)
-  }
-
-  steps.push(current)
-  steps
-}
-
-// Cuts before each "and" or "then" that comes after some other word, so "and then" is one cut.
-fn pieces_of(words: [Word]) -> List<List<Word>> {
-  claim result.size >= 1 and result.flat_map(piece => piece) == words
-  claim if has_no_joiner(words) { result.size == 1 }
-
-  var pieces = List<List<Word>>(), current = List<Word>(), has_word = false
-  for word in words {
-    if paraphrase.is_joiner(word) {
-      if has_word { pieces.push(replace(edit current, [])) }
-      has_word = false
-    } else {
-      has_word = has_word or not paraphrase.is_punctuation(word)
-    }
-
-    current.push(word)
-  }
-
-  pieces.push(current)
-  pieces
-}
-
-// `is_first` is true until there has been a step, so an answer can open with "right then".
-fn is_step(mind: Mind, piece: [Word], is_first: Bool) -> Bool {
-  gist = gist_of(piece)
-  if gist.has_name() { return true }
-  if is_first and mind.is_completed_by(gist) { return true }
-  order = gist.plain_order(mind.room)
-  order == :read or (order == :look and not gist.is_bare_look())
-}
-
-// Whether `answer` has the verb that his question lacked, and with `next` would be about something
-// else. After "the coat", that's true of "search it" with "and the top drawer", but not with "and
-// the best one".
-fn would_drop_answer(mind: Mind, answer: [Word], next: [Word]) -> Bool {
-  asked = mind.unfinished?.as_asked().options() else return false
-  verb = verb_for_thing(mind, answer) else return false
-  asked.any(order => order.verb() != verb)
-    and not gist_of(answer + next).options().any(order => asked.has(order))
 }
