@@ -165,11 +165,6 @@ pub spec fn is_question_and_answer(turns: [Turn]) -> Bool {
   }
 }
 
-pub spec fn Mind.is_fitting_answer(self, said: [Text]) -> Bool {
-  @unfinished is some(start)
-    and any option in start.as_asked().options() { meaning.could_start(said, option) }
-}
-
 // With no word lost, he obeys no figure of speech, however it's spread over the parts.
 pub proof fn figure_of_speech_in_parts_is_not_obeyed(turns: [Turn], order: Order) {
   require turns.size > 0, is_question_and_answer(turns), turns[0].mind.unfinished is none
