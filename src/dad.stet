@@ -151,14 +151,14 @@ pub fn Mind.choose(self, heard: Heard) -> Choice {
     prove every earlier: List<Text> {
       if meaning.sums_up(start.as_asked(), earlier)
           and meaning.is_usable(earlier)
-          and @best_guess(basis) is some(guess) {
+          and @guess_minding_stairs(basis) is some(guess) {
         meaning.could_complete(earlier + said, guess.order)
       }
     }
   }
 
   if basis.options().all(order => basis.passes_over_whats_in(order)) { return :ask(:muddle) }
-  if heard.crackled and @best_guess(basis) is some(guess) { return :guess(guess) }
+  if heard.crackled and @guess_minding_stairs(basis) is some(guess) { return :guess(guess) }
   :ask(question_about(instruction))
 }
 

@@ -17,7 +17,8 @@ pub table habit(thing: Thing) -> Verb {
   :red_bucket or :big_trunk or :big_suitcase or :plastic_tub                       => :fix
 }
 
-fn Mind.best_guess(self, gist: Gist) -> Guess? {
+// His guess, which never takes him against an "up" or "down" that he heard.
+fn Mind.guess_minding_stairs(self, gist: Gist) -> Guess? {
   claim if result is some(guess) { gist.allows(guess.order) }
 
   claim if result is some(guess)
@@ -29,32 +30,13 @@ fn Mind.best_guess(self, gist: Gist) -> Guess? {
     gist.allows_walk(@room, room)
   }
 
-  first = try @first_guess(gist)
-  room = @guessed_room(gist, first.order) else return first
-  if gist.allows_walk(@room, room) { return first }
-
-  // He heard "up" or "down", so he picks from the rooms that lie that way.
-  rooms = Room.all.filter(other => gist.allows(:go(other)) and gist.allows_walk(@room, other))
-  guesses = rooms.map(other => {
-    Guess { order: :go(other), verb_from: :heard, target_from: @room_source(gist, other) }
-  })
-
-  @preferred(guesses)
+  guess = try @guess_ignoring_stairs(gist)
+  room = @guessed_room(gist, guess.order) else return guess
+  if gist.allows_walk(@room, room) { guess } else { @guess_room_the_right_way(gist) }
 }
 
-// The room that this order would take him to, if nothing that he heard says so.
-fn Mind.guessed_room(self, gist: Gist, order: Order) -> Room? {
-  room: Room = match order {
-    :go(room) => room
-    :tea if @room != :kitchen and not gist.has_verb(:tea) => :kitchen
-    else => return none
-  }
-
-  if gist.has_room(room) { none } else { room }
-}
-
-// What he would guess if he gave no thought to the stairs.
-fn Mind.first_guess(self, gist: Gist) -> Guess? {
+// The likeliest of all the orders that the words allow.
+fn Mind.guess_ignoring_stairs(self, gist: Gist) -> Guess? {
   claim if result is some(guess) { gist.allows(guess.order) }
 
   claim if any order: Order { gist.allows(order) and gist.has_verb(order.verb()) } {
@@ -72,6 +54,27 @@ fn Mind.first_guess(self, gist: Gist) -> Guess? {
   })
 
   @preferred(guesses)
+}
+
+// The likeliest of the rooms that lie up or down, as he heard.
+fn Mind.guess_room_the_right_way(self, gist: Gist) -> Guess? {
+  rooms = Room.all.filter(room => gist.allows(:go(room)) and gist.allows_walk(@room, room))
+  guesses = rooms.map(room => {
+    Guess { order: :go(room), verb_from: :heard, target_from: @room_source(gist, room) }
+  })
+
+  @preferred(guesses)
+}
+
+// The room that this order would take him to, if nothing that he heard says so.
+fn Mind.guessed_room(self, gist: Gist, order: Order) -> Room? {
+  room: Room = match order {
+    :go(room) => room
+    :tea if @room != :kitchen and not gist.has_verb(:tea) => :kitchen
+    else => return none
+  }
+
+  if gist.has_room(room) { none } else { room }
 }
 
 fn Mind.preferred(self, guesses: [Guess]) -> Guess? {

@@ -355,7 +355,9 @@ proof fn scraps_are_read_with_the_question(mind: Mind, gist: Gist, said: [Text])
 proof fn guess_completes_the_words(mind: Mind, gist: Gist, said: [Text]) {
   require meaning.sums_up(gist, said)
 
-  claim if mind.best_guess(gist) is some(guess) { meaning.could_complete(said, guess.order) }
+  claim if mind.guess_minding_stairs(gist) is some(guess) {
+    meaning.could_complete(said, guess.order)
+  }
 
   meaning.gist_states_what_words_give(gist, said, :look)
   prove every order: Order { gist.allows(order) == meaning.agrees_with(said, order) }
@@ -377,7 +379,7 @@ pub proof fn guess_never_takes_the_wrong_stairs(turn: Turn, guess: Guess) {
 
   spec gist = gist_of_usual(turn.said)
   spec basis = if gist.plain_order(from) is none { instruction } else { gist }
-  prove instruction.plain_order(from) is none and turn.mind.best_guess(basis) == guess
+  prove instruction.plain_order(from) is none and turn.mind.guess_minding_stairs(basis) == guess
   scraps_are_read_with_the_question(turn.mind, gist, turn.said)
   prove not basis.has_room(to) and not basis.has_verb(:tea)
   prove guess.order == :go(to) or (guess.order == :tea and to == :kitchen)
