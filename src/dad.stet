@@ -1,5 +1,5 @@
 // How Dad decides what to do. He's given only what he heard, and uses no random numbers.
-part dad_answers, dad_guesses, dad_memory, dad_other, dad_promises
+part dad_answers, dad_guesses, dad_memory, dad_other, dad_promises, dad_proofs
 
 import ./dictionary { kind_of }
 import ./house { Room, Thing }
@@ -112,10 +112,11 @@ pub fn Mind.choose(self, heard: Heard) -> Choice {
   }
 
   gist = @gist_of(heard)
-  proof meaning.plain_order_is_the_meaning(gist, said, @room)
-  prove every order: Order { gist.allows(order) == meaning.agrees_with(said, order) }
-  proof if @unfinished is some(start) and gist.plain_order(@room) is some(order) {
-    meaning.answers_are_told_from_instructions(gist, said, start.as_asked(), order, @room)
+  proof line_is_read_as_it_means(self, gist, said)
+  proof scraps_are_read_with_the_question(self, gist, said)
+  proof guess_completes_the_words(self, gist, said)
+  proof if @unfinished is some(start) {
+    answer_is_read_with_the_question(self, start.as_asked(), gist, said)
   }
 
   if gist.is_negative { return :refrain }
@@ -123,20 +124,10 @@ pub fn Mind.choose(self, heard: Heard) -> Choice {
     return :ask(:strange_word(paraphrase.as_typed(word, heard.words)))
   }
 
+  // An "other" that stands for a thing has been spelled out by now.
   if gist.keywords.has("other") { return :ask(:other_what) }
 
   instruction = @instruction_so_far(gist)
-  proof if @unfinished is some(start) and @could_be_answer(said) {
-    prove every earlier: List<Text>, order: Order {
-      if meaning.sums_up(start.as_asked(), earlier) and meaning.is_usable(earlier) {
-        (instruction.plain_order(@room) == order) == means(earlier + said, order, @room)
-      }
-    } by {
-      meaning.gists_add_up(start.as_asked(), earlier, gist, said)
-      meaning.plain_order_is_the_meaning(gist.after(start.as_asked()), earlier + said, @room)
-    }
-  }
-
   if instruction.plain_order(@room) is some(order) {
     if instruction.passes_over_whats_in(order) { return :ask(:muddle) }
     if not heard.crackled and instruction.is_figure_of_speech(order) { return :ask(:muddle) }
@@ -145,18 +136,9 @@ pub fn Mind.choose(self, heard: Heard) -> Choice {
 
   // Words that give an order by themselves, such as "kitchen", may be what's left of a new one.
   basis = if gist.plain_order(@room) is none { instruction } else { gist }
-  proof scraps_are_read_with_the_question(self, gist, said)
-  proof guess_completes_the_words(self, gist, said)
-  proof if @unfinished is some(start) and @is_scrap_of_answer(said) {
-    prove every earlier: List<Text> {
-      if meaning.sums_up(start.as_asked(), earlier)
-          and meaning.is_usable(earlier)
-          and @guess_minding_stairs(basis) is some(guess) {
-        meaning.could_complete(earlier + said, guess.order)
-      }
-    }
-  }
 
+  // The check above needs a whole order. This one is for "tidy the tin and what's in it?", where he
+  // mustn't ask or guess which tin, since the "what's in" would go unanswered with either.
   if basis.options().all(order => basis.passes_over_whats_in(order)) { return :ask(:muddle) }
   if heard.crackled and @guess_minding_stairs(basis) is some(guess) { return :guess(guess) }
   :ask(question_about(instruction))

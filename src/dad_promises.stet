@@ -337,32 +337,6 @@ proof fn last_part_completes_it(turn: Turn, start: Gist, kept: [Text], order: Or
   prove turn.choice == response(order, start.words + turn.said, turn.heard.crackled)
 }
 
-proof fn scraps_are_read_with_the_question(mind: Mind, gist: Gist, said: [Text]) {
-  require meaning.sums_up(gist, said), mind.instruction_so_far(gist).plain_order(mind.room) is none
-
-  claim if mind.is_scrap_of_answer(said) {
-    gist.plain_order(mind.room) is none
-      and mind.unfinished is some(start)
-      and mind.instruction_so_far(gist) == gist.after(start.as_asked())
-  } else {
-    gist.plain_order(mind.room) is not none or mind.instruction_so_far(gist) == gist
-  }
-
-  meaning.options_are_what_it_could_start(gist, said)
-  meaning.plain_order_is_the_meaning(gist, said, mind.room)
-}
-
-proof fn guess_completes_the_words(mind: Mind, gist: Gist, said: [Text]) {
-  require meaning.sums_up(gist, said)
-
-  claim if mind.guess_minding_stairs(gist) is some(guess) {
-    meaning.could_complete(said, guess.order)
-  }
-
-  meaning.gist_states_what_words_give(gist, said, :look)
-  prove every order: Order { gist.allows(order) == meaning.agrees_with(said, order) }
-}
-
 // Wherever a guess takes him, it isn't against an "up" or "down" in the line or in the words that
 // he asked about, unless he heard where to go or was told to make tea.
 pub proof fn guess_never_takes_the_wrong_stairs(turn: Turn, guess: Guess) {
