@@ -248,6 +248,12 @@ spec fn Mind.is_asking_about(self, kept: [Text]) -> Bool {
     and every order: Order { not means(kept, order, @room) }
 }
 
+// The words that his question takes as settled, when `start` sums up the `earlier` ones. That's all
+// of them, unless they pick out one thing. Then it's just that thing's name, so any verb will do.
+spec fn words_asked_about(start: Gist, earlier: [Text]) -> [Text] {
+  if start.as_asked() == start { earlier } else { start.as_asked().keywords }
+}
+
 proof fn first_part_is_kept(turn: Turn) {
   require turn.mind.unfinished is none, turn.is_real()
   require turn.choice is :ask(:which(_))
@@ -272,7 +278,7 @@ proof fn rest_adds_up(turns: [Turn], at: Int, earlier: [Text], rest: [Text], ord
   spec later = rest[turn.said.size..]
   prove later == turns[at + 1..].flat_map(next => next.said)
   if turn.mind.unfinished is some(start) {
-    spec kept = if start.as_asked() == start { earlier } else { start.as_asked().keywords }
+    spec kept = words_asked_about(start, earlier)
     question_keeps_the_meaning(start, earlier, turn.said + later, order, turn.mind.room)
     if at == turns.size - 1 {
       prove later.size == 0
@@ -292,7 +298,7 @@ proof fn question_keeps_the_meaning(
   order: Order,
   room: Room,
 ) {
-  spec kept = if start.as_asked() == start { earlier } else { start.as_asked().keywords }
+  spec kept = words_asked_about(start, earlier)
 
   require meaning.sums_up(start, earlier),
     meaning.is_usable(earlier),
