@@ -72,6 +72,8 @@ fn last_reply(seed: Int, lines: [Str], rows: [Text], battery: Int, room: Room = 
   unmarked(his)
 }
 
+// ---- The command, and what it prints
+
 test "he replies to each line before the next is typed" with scenarios {
   with_game(() => {
     game = start_command("--seed 7")
@@ -93,14 +95,16 @@ test "help, the map, blank lines and lines that are too long cost nothing" with 
   })
 }
 
-test "a flat battery ends the call, and gives the hiding place away" with scenarios {
+test "a command is still free with a full stop after it" with scenarios {
+  command = each("map", "Help", "hang up", "quit", "exit", "Bye")
+  mark = each(".", "!", "?", " ...")
   with_game(() => {
-    output = output_of("wait\n".repeat(100))
-    expect output.count("(signal") == 30
-    expect output.contains(
-      "The line goes dead. The passport was in a strongbox in the small suitcase"
-    )
+    expect output_of("{command}{mark}\nhello\n") == output_of("{command}\nhello\n")
   })
+}
+
+test "a question mark alone asks for help" with scenarios {
+  with_game(() => { expect output_of("?\n") == output_of("help\n") })
 }
 
 test "any input at all is survived" (input: List<u8>) with scenarios {
@@ -132,36 +136,143 @@ test "the printed transcript agrees with what was typed and with what was on the
   })
 }
 
-test "told to look inside the thing that he asked about, he searches it" with scenarios {
+// ---- The battery
+
+test "a flat battery ends the call, and gives the hiding place away" with scenarios {
   with_game(() => {
-    lines = ["go to the kitchen", "the coffee tin", "look inside"]
-    expect last_reply(7, lines, [in_coffee_tin], 102, :kitchen)
-      .contains("in with the holiday brochures.")
+    output = output_of("wait\n".repeat(100))
+    expect output.count("(signal") == 30
+    expect output.contains(
+      "The line goes dead. The passport was in a strongbox in the small suitcase"
+    )
   })
 }
 
-test "other ways to say look do the same" with scenarios {
-  answer = each("look in it", "look through it", "have a look")
+test "the battery lasts to the end of an errand" with scenarios {
   with_game(() => {
-    expect last_reply(7, ["the best coat", answer], [in_best_coat], 108) == best_coat_searched
+    output = output_of("{"wait\n".repeat(28)}kitchen then search the coffee tin\n", 3)
+    expect output.contains("battery 8s)") and output.contains("The line goes dead.")
+    expect output.contains("> {to_kitchen} > {in_coffee_tin} Dad:")
+    expect unmarked(output).contains("{note_found} \"First place")
   })
 }
 
-test "he describes the room if told to look around, or to look with no question open"
+test "he can find the passport with his last second" with scenarios {
+  with_game(() => {
+    start = ["search the small suitcase in the loft", "[hall] [hall] [hall] hall"]
+    lines = start[..] + List.filled(23, Str("wait"))
+    _ = last_reply(7, lines, [obeyed("wait")], 8)
+    expect output_of("{unmarked(lines.join("\n"))}\nsearch the wooden tub in the cellar")
+      .contains("He's got his passport, with 0s of battery to spare.")
+  })
+}
+
+// ---- "Don't", and words that he doesn't know
+
+test "he asks about a word that he doesn't know, though the line crackled" with scenarios {
+  with_game(() => {
+    warning = ["garage", "[you] mustn't go to the cellar"]
+    _ = last_reply(9, warning, [had_to_ask], 107, :garage)
+    expect output_of("{unmarked(warning.join("\n"))}\nwait", 9).contains("3. In the garage")
+    _ = last_reply(
+      6,
+      ["kitchen", "you shouldn't fix [the] coffee jar"],
+      [had_to_ask],
+      107,
+      :kitchen,
+    )
+    _ = last_reply(8, ["kitchen", "leave [the] biscuit tin alone"], [had_to_ask], 108, :kitchen)
+  })
+}
+
+test "he goes by the rest if he knows all the words that are left" with scenarios {
+  with_game(() => {
+    warning = ["garage", "you [mustn't] go to the cellar"]
+    _ = last_reply(39, warning, [obeyed("go to the cellar")], 107, :cellar)
+
+    row = guessed("search the biscuit tin", "he's a creature of habit")
+    _ = last_reply(7, ["kitchen", "search the [biscuit] tin"], [row], 109, :kitchen)
+  })
+}
+
+test "he quotes a word that he doesn't know with its apostrophe" (seed: u16) with scenarios {
+  with_game(() => {
+    expect last_reply(seed, ["it's in the coffee tin"], [had_to_ask], 112)
+      .starts_with("What do you mean, \"it's\"?")
+  })
+}
+
+test "a don't or a strange word anywhere stops the whole errand" (seed: u16) with scenarios {
+  with_game(() => {
+    expect last_reply(seed, ["go to the kitchen and don't search the coffee tin"], [refrained], 107)
+      == holding_back
+    expect last_reply(seed, ["go to the kitchen and sniff the coffee tin"], [had_to_ask], 108)
+      .starts_with("What do you mean, \"sniff\"?")
+  })
+}
+
+// ---- Phrases and figures of speech
+
+test "asked if he can hear you, he says that he's still there" (seed: u16) with scenarios {
+  text = each("Dad, can you hear me?", "do you hear me")
+  with_game(() => {
+    expect last_reply(seed, [text], [obeyed("hello")], 117 - text.words().count())
+      == "I'm still here, love, in the hall. It's nice to talk. You should ring more."
+  })
+}
+
+test "a word that he knows, used in another sense, has him ask" with scenarios {
+  text = each(
+    "put the kettle down",
+    "hang it up",
+    "find the note",
+    "you're in the kitchen",
+    "I can hear you",
+    "see what's inside",
+    "what is in it?",
+  )
+
+  with_game(() => {
+    _ = last_reply(7, [text], [had_to_ask], 117 - text.words().count())
+  })
+}
+
+test "a look at something, a key to keep and a question aren't taken for other orders" (seed: u16)
     with scenarios {
+  text = each("look at that", "hang on to the key", "what do you have, love?")
   with_game(() => {
-    expect last_reply(7, ["the best coat", "look around"], [looked_around], 109) == hall_described
-    expect last_reply(7, ["have a look"], [looked_around], 114) == hall_described
+    _ = last_reply(seed, [text], [had_to_ask], 117 - text.words().count())
   })
 }
 
-test "told to look inside with no question open, he asks what to search" with scenarios {
+test "a figure of speech about a thing has him ask" with scenarios {
   with_game(() => {
-    expect last_reply(7, ["look inside"], [had_to_ask], 115) == search_what
-    expect last_reply(7, ["look inside", "the winter coat"], [in_winter_coat], 109)
-      == "Nothing in the winter coat but old receipts. And a mint. Still good."
+    _ = last_reply(0, ["try the best coat on"], [had_to_ask], 112)
+    _ = last_reply(0, ["the best coat", "try it on"], [had_to_ask], 108)
+    _ = last_reply(0, ["the best coat", "tidy the room"], [had_to_ask], 108)
+    _ = last_reply(0, ["lounge", "search the bottom of the drawer"], [had_to_ask], 107, :lounge)
   })
 }
+
+test "the same small words do no harm in a plain instruction" with scenarios {
+  with_game(() => {
+    for (text, battery) in [
+      ("try the best coat", 113),
+      ("come on, search the best coat", 111),
+      ("search the best coat in this room", 110),
+    ] {
+      expect last_reply(0, [text], [in_best_coat], battery) == best_coat_searched
+    }
+
+    rows = [to_lounge, obeyed("search the top drawer")]
+    _ = last_reply(0, ["search the top drawer in the living room"], rows, 106, :lounge)
+    expect last_reply(0, ["the best coat", "tidy it"], [best_coat_tidied], 104)
+      .starts_with("I've tidied the best coat.")
+    _ = last_reply(0, ["have a cup of tea"], [obeyed("make some tea")], 100, :kitchen)
+  })
+}
+
+// ---- Answers
 
 test "he remembers the verb through two questions" with scenarios {
   with_game(() => {
@@ -199,102 +310,280 @@ test "asked what to fix, he doesn't take a kettle for an order to make tea" with
   })
 }
 
-test "a word that he knows, used in another sense, has him ask" with scenarios {
-  text = each(
-    "put the kettle down",
-    "hang it up",
-    "find the note",
-    "you're in the kitchen",
-    "I can hear you",
-    "see what's inside",
-    "what is in it?",
+test "told to look inside the thing that he asked about, he searches it" with scenarios {
+  with_game(() => {
+    lines = ["go to the kitchen", "the coffee tin", "look inside"]
+    expect last_reply(7, lines, [in_coffee_tin], 102, :kitchen)
+      .contains("in with the holiday brochures.")
+  })
+}
+
+test "other ways to say look do the same" with scenarios {
+  answer = each("look in it", "look through it", "have a look")
+  with_game(() => {
+    expect last_reply(7, ["the best coat", answer], [in_best_coat], 108) == best_coat_searched
+  })
+}
+
+test "he describes the room if told to look around, or to look with no question open"
+    with scenarios {
+  with_game(() => {
+    expect last_reply(7, ["the best coat", "look around"], [looked_around], 109) == hall_described
+    expect last_reply(7, ["have a look"], [looked_around], 114) == hall_described
+  })
+}
+
+test "told to look inside with no question open, he asks what to search" with scenarios {
+  with_game(() => {
+    expect last_reply(7, ["look inside"], [had_to_ask], 115) == search_what
+    expect last_reply(7, ["look inside", "the winter coat"], [in_winter_coat], 109)
+      == "Nothing in the winter coat but old receipts. And a mint. Still good."
+  })
+}
+
+test "he leaves the rest if he has to ask, and the answer finishes only that step" (seed: u16)
+    with scenarios {
+  with_game(() => {
+    errand = "search the coat and go to the lounge"
+    expect last_reply(seed, [errand], [had_to_ask, rest_left], 109)
+      == "{which_coat} I'll leave the rest."
+    expect last_reply(seed, [errand, "the best one"], [in_best_coat], 103) == best_coat_searched
+  })
+}
+
+test "an answer that opens with right then or go and is a step like any other" (seed: u16)
+    with scenarios {
+  opening = each("right then,", "go and")
+  with_game(() => {
+    both = ["the best coat", "{opening} search it and the winter coat"]
+    _ = last_reply(seed, both, [in_best_coat, in_winter_coat], 100)
+
+    and_walk = ["the best coat", "{opening} search it and go to the kitchen"]
+    _ = last_reply(seed, and_walk, [in_best_coat, to_kitchen], 99, :kitchen)
+  })
+}
+
+test "a go and after an answer that can't go with it has him ask again" (seed: u16) with scenarios {
+  with_game(() => {
+    lines = ["the best coat", "remember it and go and search the winter coat"]
+    expect last_reply(seed, lines, [had_to_ask, rest_left], 102)
+      == "{what_with_best_coat} I'll leave the rest."
+  })
+}
+
+// ---- Verbs
+
+test "one verb does for two things" (seed: u16) with scenarios {
+  with_game(() => {
+    errand = "search the winter coat and the best coat and then lounge"
+    rows = [in_winter_coat, in_best_coat, to_lounge]
+    expect last_reply(seed, [errand], rows, 100, :lounge)
+      .contains("{best_coat_searched} I'm in the lounge.")
+  })
+}
+
+test "a chore at the end of an errand doesn't replace a verb that was passed on" (seed: u16)
+    with scenarios {
+  with_game(() => {
+    errand = "go to the kitchen and search the biscuit tin and the coffee tin, then tidy up"
+    expect last_reply(7, [errand], [to_kitchen, in_biscuit_tin, had_to_ask], 95, :kitchen)
+      .ends_with(lost_me)
+
+    chores = "tidy the winter coat and the best coat, then have a look"
+    expect last_reply(seed, [chores], [winter_coat_tidied, had_to_ask], 97).ends_with(lost_me)
+  })
+}
+
+test "an answer that goes on to another verb loses him" (seed: u16) with scenarios {
+  with_game(() => {
+    lines = ["go to the kitchen", "search the tin", "the coffee tin, then tidy up"]
+    expect last_reply(7, lines, [had_to_ask], 98, :kitchen) == lost_me
+    expect last_reply(seed, ["search the coat", "the best one and remember it"], [had_to_ask], 105)
+      == lost_me
+  })
+}
+
+test "an answer can repeat his verb, or be a change of mind" (seed: u16) with scenarios {
+  with_game(() => {
+    _ = last_reply(seed, ["search the coat", "the best one and look inside"], [in_best_coat], 105)
+    _ = last_reply(seed, ["search the coat", "tidy the best one"], [best_coat_tidied], 102)
+    _ = last_reply(
+      seed,
+      ["search the coat", "right then, tidy the best one"],
+      [best_coat_tidied],
+      100,
+    )
+    _ = last_reply(seed, ["search the coat", "go and tidy the best one"], [best_coat_tidied], 100)
+  })
+}
+
+test "to find a thing is to search it, so a chore after that loses him" (seed: u16) with scenarios {
+  with_game(() => {
+    expect last_reply(seed, ["find the best coat and tidy it"], [had_to_ask], 110) == lost_me
+    expect last_reply(seed, ["find the best coat and open it"], [in_best_coat], 110)
+      == best_coat_searched
+  })
+}
+
+test "what's in and say that again don't give way to another instruction" (seed: u16)
+    with scenarios {
+  (text, battery) = each(
+    ("what's in the best coat? then tidy up", 109),
+    ("tidy the best coat and what's in it?", 109),
+    ("say that again and then go to the kitchen", 108),
+    ("search the best coat and say that again", 109),
   )
 
   with_game(() => {
-    _ = last_reply(7, [text], [had_to_ask], 117 - text.words().count())
+    expect last_reply(seed, [text], [had_to_ask], battery) == lost_me
   })
 }
 
-test "a command is still free with a full stop after it" with scenarios {
-  command = each("map", "Help", "hang up", "quit", "exit", "Bye")
-  mark = each(".", "!", "?", " ...")
+test "asking for the same search twice is one search" (seed: u16) with scenarios {
   with_game(() => {
-    expect output_of("{command}{mark}\nhello\n") == output_of("{command}\nhello\n")
+    expect last_reply(seed, ["search the best coat and say what's in it"], [in_best_coat], 108)
+      == best_coat_searched
   })
 }
 
-test "a question mark alone asks for help" with scenarios {
-  with_game(() => { expect output_of("?\n") == output_of("help\n") })
-}
+// ---- The other one
 
-test "he asks about a word that he doesn't know, though the line crackled" with scenarios {
-  with_game(() => {
-    warning = ["garage", "[you] mustn't go to the cellar"]
-    _ = last_reply(9, warning, [had_to_ask], 107, :garage)
-    expect output_of("{unmarked(warning.join("\n"))}\nwait", 9).contains("3. In the garage")
-    _ = last_reply(
-      6,
-      ["kitchen", "you shouldn't fix [the] coffee jar"],
-      [had_to_ask],
-      107,
-      :kitchen,
-    )
-    _ = last_reply(8, ["kitchen", "leave [the] biscuit tin alone"], [had_to_ask], 108, :kitchen)
-  })
-}
-
-test "he goes by the rest if he knows all the words that are left" with scenarios {
-  with_game(() => {
-    warning = ["garage", "you [mustn't] go to the cellar"]
-    _ = last_reply(39, warning, [obeyed("go to the cellar")], 107, :cellar)
-
-    row = guessed("search the biscuit tin", "he's a creature of habit")
-    _ = last_reply(7, ["kitchen", "search the [biscuit] tin"], [row], 109, :kitchen)
-  })
-}
-
-test "a figure of speech about a thing has him ask" with scenarios {
-  with_game(() => {
-    _ = last_reply(0, ["try the best coat on"], [had_to_ask], 112)
-    _ = last_reply(0, ["the best coat", "try it on"], [had_to_ask], 108)
-    _ = last_reply(0, ["the best coat", "tidy the room"], [had_to_ask], 108)
-    _ = last_reply(0, ["lounge", "search the bottom of the drawer"], [had_to_ask], 107, :lounge)
-  })
-}
-
-test "the same small words do no harm in a plain instruction" with scenarios {
-  with_game(() => {
-    for (text, battery) in [
-      ("try the best coat", 113),
-      ("come on, search the best coat", 111),
-      ("search the best coat in this room", 110),
-    ] {
-      expect last_reply(0, [text], [in_best_coat], battery) == best_coat_searched
-    }
-
-    rows = [to_lounge, obeyed("search the top drawer")]
-    _ = last_reply(0, ["search the top drawer in the living room"], rows, 106, :lounge)
-    expect last_reply(0, ["the best coat", "tidy it"], [best_coat_tidied], 104)
-      .starts_with("I've tidied the best coat.")
-    _ = last_reply(0, ["have a cup of tea"], [obeyed("make some tea")], 100, :kitchen)
-  })
-}
-
-test "asked if he can hear you, he says that he's still there" (seed: u16) with scenarios {
-  text = each("Dad, can you hear me?", "do you hear me")
-  with_game(() => {
-    expect last_reply(seed, [text], [obeyed("hello")], 117 - text.words().count())
-      == "I'm still here, love, in the hall. It's nice to talk. You should ring more."
-  })
-}
-
-test "a look at something, a key to keep and a question aren't taken for other orders" (seed: u16)
+test "told to search the other one, he searches the last thing's partner" (seed: u16)
     with scenarios {
-  text = each("look at that", "hang on to the key", "what do you have, love?")
   with_game(() => {
-    _ = last_reply(seed, [text], [had_to_ask], 117 - text.words().count())
+    expect last_reply(seed, ["tidy the best coat", "search the other one"], [in_winter_coat], 101)
+      .starts_with("Nothing in the winter coat")
+    expect last_reply(seed, ["search the winter coat", "not the other one"], [refrained], 106)
+      == holding_back
   })
 }
+
+test "the other one goes back and forth between a pair" (seed: u16) with scenarios {
+  with_game(() => {
+    lines = ["search the winter coat", "the other one", "the other one"]
+    expect last_reply(seed, lines[..2], [in_best_coat], 107) == best_coat_searched
+    expect last_reply(seed, lines, [in_winter_coat], 101).starts_with("Nothing in the winter coat")
+  })
+}
+
+test "other works after no, with the noun, alone, and after a turn with no thing" (seed: u16)
+    with scenarios {
+  (text, battery) = each(
+    ("no, the other one", 106),
+    ("the other coat", 107),
+    ("other", 109),
+    ("look around|the other one", 102),
+  )
+  with_game(() => {
+    lines = ["search the winter coat"] + text.split('|').list()
+    expect last_reply(seed, lines, [in_best_coat], battery) == best_coat_searched
+  })
+}
+
+test "a verb can come between no and the other one" (seed: u16) with scenarios {
+  (text, row, battery) = each(
+    ("no, search the other one", in_best_coat, 105),
+    ("no, look in the other one", in_best_coat, 104),
+    ("no, go and open the other one", in_best_coat, 103),
+    ("no need to search the other one", had_to_ask, 103),
+  )
+
+  with_game(() => {
+    reply = last_reply(seed, ["search the winter coat", text], [row], battery)
+    expect reply == if row == had_to_ask { lost_me } else { best_coat_searched }
+  })
+}
+
+test "after a chore, the other one gets the same chore" (seed: u16) with scenarios {
+  with_game(() => {
+    expect last_reply(seed, ["tidy the best coat", "the other one"], [winter_coat_tidied], 97)
+      .starts_with("I've tidied the winter coat.")
+  })
+}
+
+test "the other one puts a wrong guess right, and isn't a guess itself" with scenarios {
+  with_game(() => {
+    lines = ["kitchen", "search the [coffee] tin", "the other one"]
+    row = guessed("search the biscuit tin", "he's a creature of habit")
+    _ = last_reply(20, lines[..2], [row], 109, :kitchen)
+    expect last_reply(20, lines, [in_coffee_tin], 103, :kitchen).starts_with(note_found)
+    expect output_of(unmarked(lines.join("\n")), 20).contains("He made 1 guess.")
+  })
+}
+
+test "he walks to the other one only if he hears its room's name" (seed: u16) with scenarios {
+  with_game(() => {
+    expect last_reply(seed, ["search the coffee tin", "the other one"], [in_biscuit_tin], 107)
+      == "The biscuit tin is in the kitchen, and I'm in the hall. Get me there first."
+
+    lines = ["search the coffee tin", "the other one in the kitchen"]
+    expect last_reply(seed, lines, [to_kitchen, in_biscuit_tin], 101, :kitchen)
+      .starts_with(kitchen_reached)
+  })
+}
+
+test "the other one can be a step of an errand" (seed: u16) with scenarios {
+  with_game(() => {
+    errand = "search the winter coat and the other one then lounge"
+    expect last_reply(seed, [errand], [in_winter_coat, in_best_coat, to_lounge], 101, :lounge)
+      .contains("{best_coat_searched} I'm in the lounge.")
+    expect last_reply(seed, ["the other one then lounge"], [had_to_ask, rest_left], 112)
+      == "{other_what} I'll leave the rest."
+  })
+}
+
+test "help shows the other one, in words that he obeys" (seed: u16) with scenarios {
+  (text, battery) = each(("no, the other one", 106), ("search the other tin", 106))
+  with_game(() => {
+    expect output_of("help\n").count(text) == 2
+    _ = last_reply(seed, ["search the biscuit tin", text], [in_coffee_tin], battery)
+  })
+}
+
+test "with no thing yet, he asks the other what, and keeps the verb" (seed: u16) with scenarios {
+  with_game(() => {
+    expect last_reply(seed, ["the other one"], [had_to_ask], 114) == other_what
+    expect last_reply(seed, ["search the other one"], [had_to_ask], 113) == other_what
+    expect last_reply(seed, ["search the other one", "the best coat"], [in_best_coat], 107)
+      == best_coat_searched
+  })
+}
+
+test "while he asks which tin, the other one isn't a coat" (seed: u16) with scenarios {
+  with_game(() => {
+    lines = ["search the winter coat", "search the tin", "the other one"]
+    expect last_reply(seed, lines, [had_to_ask], 101) == other_what
+
+    answered = lines[..] + ["the coffee one in the kitchen"]
+    _ = last_reply(seed, answered, [to_kitchen, in_coffee_tin], 89, :kitchen)
+    _ = last_reply(seed, lines[..2] + ["search the other coat"], [in_best_coat], 100)
+  })
+}
+
+test "other stands only if he's asking about the last thing alone, or the pair" (seed: u16)
+    with scenarios {
+  (start, answer, row, battery) = each(
+    ("the coffee tin", "no, the other one", had_to_ask, 100),
+    ("the best coat", "no, the other one", had_to_ask, 100),
+    ("the winter coat", "no, the other one", in_best_coat, 100),
+    ("tidy the coat", "the other one", best_coat_tidied, 96),
+  )
+
+  with_game(() => {
+    reply = last_reply(seed, ["search the winter coat", start, answer], [row], battery)
+    expect (reply == other_what) == (row == had_to_ask)
+  })
+}
+
+test "a second other stands if what he kept covers the pair" (seed: u16) with scenarios {
+  with_game(() => {
+    lines = ["search the winter coat", "the best coat", "the other one", "the other one"]
+    expect last_reply(seed, lines[..3], [had_to_ask], 101) == other_what
+    expect last_reply(seed, lines, [in_best_coat], 95) == best_coat_searched
+  })
+}
+
+// ---- Errands and walks
 
 test "he walks to a thing if he hears the name of its room, and not otherwise" with scenarios {
   with_game(() => {
@@ -369,24 +658,24 @@ test "his one reply comes from where he ends up, and he can say it all again" wi
   })
 }
 
-test "he leaves the rest if he has to ask, and the answer finishes only that step" (seed: u16)
-    with scenarios {
+test "four steps are too much at once" (seed: u16) with scenarios {
   with_game(() => {
-    errand = "search the coat and go to the lounge"
-    expect last_reply(seed, [errand], [had_to_ask, rest_left], 109)
-      == "{which_coat} I'll leave the rest."
-    expect last_reply(seed, [errand, "the best one"], [in_best_coat], 103) == best_coat_searched
+    expect last_reply(seed, ["lounge then kitchen then garage then cellar"], [had_to_ask], 110)
+      == "That's too much at once. Three things at most, love."
   })
 }
 
-test "a don't or a strange word anywhere stops the whole errand" (seed: u16) with scenarios {
+test "the errand that help shows is one that he carries out" with scenarios {
   with_game(() => {
-    expect last_reply(seed, ["go to the kitchen and don't search the coffee tin"], [refrained], 107)
-      == holding_back
-    expect last_reply(seed, ["go to the kitchen and sniff the coffee tin"], [had_to_ask], 108)
-      .starts_with("What do you mean, \"sniff\"?")
+    errand = "go to the kitchen and search the coffee tin and the coffee jar"
+    expect output_of("help\n").count(errand) == 2
+
+    in_coffee_jar = obeyed("search the coffee jar")
+    _ = last_reply(6, [errand], [to_kitchen, in_coffee_tin, in_coffee_jar], 98, :kitchen)
   })
 }
+
+// ---- Guesses
 
 test "he may guess at any step if a word of the line was lost" with scenarios {
   with_game(() => {
@@ -417,219 +706,16 @@ test "what becomes of an errand depends on which word is lost" with scenarios {
   })
 }
 
-test "the battery lasts to the end of an errand" with scenarios {
-  with_game(() => {
-    output = output_of("{"wait\n".repeat(28)}kitchen then search the coffee tin\n", 3)
-    expect output.contains("battery 8s)") and output.contains("The line goes dead.")
-    expect output.contains("> {to_kitchen} > {in_coffee_tin} Dad:")
-    expect unmarked(output).contains("{note_found} \"First place")
-  })
-}
-
-test "one verb does for two things" (seed: u16) with scenarios {
-  with_game(() => {
-    errand = "search the winter coat and the best coat and then lounge"
-    rows = [in_winter_coat, in_best_coat, to_lounge]
-    expect last_reply(seed, [errand], rows, 100, :lounge)
-      .contains("{best_coat_searched} I'm in the lounge.")
-  })
-}
-
-test "four steps are too much at once" (seed: u16) with scenarios {
-  with_game(() => {
-    expect last_reply(seed, ["lounge then kitchen then garage then cellar"], [had_to_ask], 110)
-      == "That's too much at once. Three things at most, love."
-  })
-}
-
-test "the errand that help shows is one that he carries out" with scenarios {
-  with_game(() => {
-    errand = "go to the kitchen and search the coffee tin and the coffee jar"
-    expect output_of("help\n").count(errand) == 2
-
-    in_coffee_jar = obeyed("search the coffee jar")
-    _ = last_reply(6, [errand], [to_kitchen, in_coffee_tin, in_coffee_jar], 98, :kitchen)
-  })
-}
-
-test "told to search the other one, he searches the last thing's partner" (seed: u16)
+test "he searches a thing that he has fiddled with only if he missed part of its name"
     with scenarios {
   with_game(() => {
-    expect last_reply(seed, ["tidy the best coat", "search the other one"], [in_winter_coat], 101)
-      .starts_with("Nothing in the winter coat")
-    expect last_reply(seed, ["search the winter coat", "not the other one"], [refrained], 106)
-      == holding_back
-  })
-}
+    start = ["tidy the coffee tin in the kitchen", "look around"]
+    again = guessed("tidy the coffee tin", "that's what he always does with it")
+    _ = last_reply(8, start[..] + ["[search] the coffee tin"], [again], 85, :kitchen)
 
-test "with no thing yet, he asks the other what, and keeps the verb" (seed: u16) with scenarios {
-  with_game(() => {
-    expect last_reply(seed, ["the other one"], [had_to_ask], 114) == other_what
-    expect last_reply(seed, ["search the other one"], [had_to_ask], 113) == other_what
-    expect last_reply(seed, ["search the other one", "the best coat"], [in_best_coat], 107)
-      == best_coat_searched
-  })
-}
-
-test "the other one goes back and forth between a pair" (seed: u16) with scenarios {
-  with_game(() => {
-    lines = ["search the winter coat", "the other one", "the other one"]
-    expect last_reply(seed, lines[..2], [in_best_coat], 107) == best_coat_searched
-    expect last_reply(seed, lines, [in_winter_coat], 101).starts_with("Nothing in the winter coat")
-  })
-}
-
-test "other works after no, with the noun, alone, and after a turn with no thing" (seed: u16)
-    with scenarios {
-  (text, battery) = each(
-    ("no, the other one", 106),
-    ("the other coat", 107),
-    ("other", 109),
-    ("look around|the other one", 102),
-  )
-  with_game(() => {
-    lines = ["search the winter coat"] + text.split('|').list()
-    expect last_reply(seed, lines, [in_best_coat], battery) == best_coat_searched
-  })
-}
-
-test "the other one puts a wrong guess right, and isn't a guess itself" with scenarios {
-  with_game(() => {
-    lines = ["kitchen", "search the [coffee] tin", "the other one"]
-    row = guessed("search the biscuit tin", "he's a creature of habit")
-    _ = last_reply(20, lines[..2], [row], 109, :kitchen)
-    expect last_reply(20, lines, [in_coffee_tin], 103, :kitchen).starts_with(note_found)
-    expect output_of(unmarked(lines.join("\n")), 20).contains("He made 1 guess.")
-  })
-}
-
-test "after a chore, the other one gets the same chore" (seed: u16) with scenarios {
-  with_game(() => {
-    expect last_reply(seed, ["tidy the best coat", "the other one"], [winter_coat_tidied], 97)
-      .starts_with("I've tidied the winter coat.")
-  })
-}
-
-test "he walks to the other one only if he hears its room's name" (seed: u16) with scenarios {
-  with_game(() => {
-    expect last_reply(seed, ["search the coffee tin", "the other one"], [in_biscuit_tin], 107)
-      == "The biscuit tin is in the kitchen, and I'm in the hall. Get me there first."
-
-    lines = ["search the coffee tin", "the other one in the kitchen"]
-    expect last_reply(seed, lines, [to_kitchen, in_biscuit_tin], 101, :kitchen)
-      .starts_with(kitchen_reached)
-  })
-}
-
-test "the other one can be a step of an errand" (seed: u16) with scenarios {
-  with_game(() => {
-    errand = "search the winter coat and the other one then lounge"
-    expect last_reply(seed, [errand], [in_winter_coat, in_best_coat, to_lounge], 101, :lounge)
-      .contains("{best_coat_searched} I'm in the lounge.")
-    expect last_reply(seed, ["the other one then lounge"], [had_to_ask, rest_left], 112)
-      == "{other_what} I'll leave the rest."
-  })
-}
-
-test "help shows the other one, in words that he obeys" (seed: u16) with scenarios {
-  (text, battery) = each(("no, the other one", 106), ("search the other tin", 106))
-  with_game(() => {
-    expect output_of("help\n").count(text) == 2
-    _ = last_reply(seed, ["search the biscuit tin", text], [in_coffee_tin], battery)
-  })
-}
-
-test "an answer that goes on to another verb loses him" (seed: u16) with scenarios {
-  with_game(() => {
-    lines = ["go to the kitchen", "search the tin", "the coffee tin, then tidy up"]
-    expect last_reply(7, lines, [had_to_ask], 98, :kitchen) == lost_me
-    expect last_reply(seed, ["search the coat", "the best one and remember it"], [had_to_ask], 105)
-      == lost_me
-  })
-}
-
-test "an answer can repeat his verb, or be a change of mind" (seed: u16) with scenarios {
-  with_game(() => {
-    _ = last_reply(seed, ["search the coat", "the best one and look inside"], [in_best_coat], 105)
-    _ = last_reply(seed, ["search the coat", "tidy the best one"], [best_coat_tidied], 102)
-    _ = last_reply(
-      seed,
-      ["search the coat", "right then, tidy the best one"],
-      [best_coat_tidied],
-      100,
-    )
-    _ = last_reply(seed, ["search the coat", "go and tidy the best one"], [best_coat_tidied], 100)
-  })
-}
-
-test "a chore at the end of an errand doesn't replace a verb that was passed on" (seed: u16)
-    with scenarios {
-  with_game(() => {
-    errand = "go to the kitchen and search the biscuit tin and the coffee tin, then tidy up"
-    expect last_reply(7, [errand], [to_kitchen, in_biscuit_tin, had_to_ask], 95, :kitchen)
-      .ends_with(lost_me)
-
-    chores = "tidy the winter coat and the best coat, then have a look"
-    expect last_reply(seed, [chores], [winter_coat_tidied, had_to_ask], 97).ends_with(lost_me)
-  })
-}
-
-test "what's in and say that again don't give way to another instruction" (seed: u16)
-    with scenarios {
-  (text, battery) = each(
-    ("what's in the best coat? then tidy up", 109),
-    ("tidy the best coat and what's in it?", 109),
-    ("say that again and then go to the kitchen", 108),
-    ("search the best coat and say that again", 109),
-  )
-
-  with_game(() => {
-    expect last_reply(seed, [text], [had_to_ask], battery) == lost_me
-  })
-}
-
-test "asking for the same search twice is one search" (seed: u16) with scenarios {
-  with_game(() => {
-    expect last_reply(seed, ["search the best coat and say what's in it"], [in_best_coat], 108)
-      == best_coat_searched
-  })
-}
-
-test "an answer that opens with right then or go and is a step like any other" (seed: u16)
-    with scenarios {
-  opening = each("right then,", "go and")
-  with_game(() => {
-    both = ["the best coat", "{opening} search it and the winter coat"]
-    _ = last_reply(seed, both, [in_best_coat, in_winter_coat], 100)
-
-    and_walk = ["the best coat", "{opening} search it and go to the kitchen"]
-    _ = last_reply(seed, and_walk, [in_best_coat, to_kitchen], 99, :kitchen)
-  })
-}
-
-test "while he asks which tin, the other one isn't a coat" (seed: u16) with scenarios {
-  with_game(() => {
-    lines = ["search the winter coat", "search the tin", "the other one"]
-    expect last_reply(seed, lines, [had_to_ask], 101) == other_what
-
-    answered = lines[..] + ["the coffee one in the kitchen"]
-    _ = last_reply(seed, answered, [to_kitchen, in_coffee_tin], 89, :kitchen)
-    _ = last_reply(seed, lines[..2] + ["search the other coat"], [in_best_coat], 100)
-  })
-}
-
-test "other stands only if he's asking about the last thing alone, or the pair" (seed: u16)
-    with scenarios {
-  (start, answer, row, battery) = each(
-    ("the coffee tin", "no, the other one", had_to_ask, 100),
-    ("the best coat", "no, the other one", had_to_ask, 100),
-    ("the winter coat", "no, the other one", in_best_coat, 100),
-    ("tidy the coat", "the other one", best_coat_tidied, 96),
-  )
-
-  with_game(() => {
-    reply = last_reply(seed, ["search the winter coat", start, answer], [row], battery)
-    expect (reply == other_what) == (row == had_to_ask)
+    reason = "it had come up lately and fiddling with it hadn't helped"
+    searched = guessed("search the coffee tin", reason)
+    _ = last_reply(167, start[..] + ["[search] the [coffee] tin"], [searched], 90, :kitchen)
   })
 }
 
@@ -647,50 +733,6 @@ test "a room that he guesses is up or down, as he heard" with scenarios {
   })
 }
 
-test "he quotes a word that he doesn't know with its apostrophe" (seed: u16) with scenarios {
-  with_game(() => {
-    expect last_reply(seed, ["it's in the coffee tin"], [had_to_ask], 112)
-      .starts_with("What do you mean, \"it's\"?")
-  })
-}
-
-test "a verb can come between no and the other one" (seed: u16) with scenarios {
-  (text, row, battery) = each(
-    ("no, search the other one", in_best_coat, 105),
-    ("no, look in the other one", in_best_coat, 104),
-    ("no, go and open the other one", in_best_coat, 103),
-    ("no need to search the other one", had_to_ask, 103),
-  )
-
-  with_game(() => {
-    reply = last_reply(seed, ["search the winter coat", text], [row], battery)
-    expect reply == if row == had_to_ask { lost_me } else { best_coat_searched }
-  })
-}
-
-test "he can find the passport with his last second" with scenarios {
-  with_game(() => {
-    start = ["search the small suitcase in the loft", "[hall] [hall] [hall] hall"]
-    lines = start[..] + List.filled(23, Str("wait"))
-    _ = last_reply(7, lines, [obeyed("wait")], 8)
-    expect output_of("{unmarked(lines.join("\n"))}\nsearch the wooden tub in the cellar")
-      .contains("He's got his passport, with 0s of battery to spare.")
-  })
-}
-
-test "he searches a thing that he has fiddled with only if he missed part of its name"
-    with scenarios {
-  with_game(() => {
-    start = ["tidy the coffee tin in the kitchen", "look around"]
-    again = guessed("tidy the coffee tin", "that's what he always does with it")
-    _ = last_reply(8, start[..] + ["[search] the coffee tin"], [again], 85, :kitchen)
-
-    reason = "it had come up lately and fiddling with it hadn't helped"
-    searched = guessed("search the coffee tin", reason)
-    _ = last_reply(167, start[..] + ["[search] the [coffee] tin"], [searched], 90, :kitchen)
-  })
-}
-
 test "he asks for a room if he heard both up and down" with scenarios {
   with_game(() => {
     expect last_reply(32, ["kitchen", "go up and down to the [loft]"], [had_to_ask], 106, :kitchen)
@@ -705,29 +747,5 @@ test "the up of tidy up stops him going down to make tea, but not up" with scena
     expect last_reply(149, ["loft", "[tidy] up the [big] [trunk]"], [had_to_ask], 108, :loft)
       == "Go on, I'm listening. What shall I do?"
     _ = last_reply(18, ["cellar", "[tidy] up the [wooden] [tub]"], [tea], 96, :kitchen)
-  })
-}
-
-test "a second other stands if what he kept covers the pair" (seed: u16) with scenarios {
-  with_game(() => {
-    lines = ["search the winter coat", "the best coat", "the other one", "the other one"]
-    expect last_reply(seed, lines[..3], [had_to_ask], 101) == other_what
-    expect last_reply(seed, lines, [in_best_coat], 95) == best_coat_searched
-  })
-}
-
-test "to find a thing is to search it, so a chore after that loses him" (seed: u16) with scenarios {
-  with_game(() => {
-    expect last_reply(seed, ["find the best coat and tidy it"], [had_to_ask], 110) == lost_me
-    expect last_reply(seed, ["find the best coat and open it"], [in_best_coat], 110)
-      == best_coat_searched
-  })
-}
-
-test "a go and after an answer that can't go with it has him ask again" (seed: u16) with scenarios {
-  with_game(() => {
-    lines = ["the best coat", "remember it and go and search the winter coat"]
-    expect last_reply(seed, lines, [had_to_ask, rest_left], 102)
-      == "{what_with_best_coat} I'll leave the rest."
   })
 }
