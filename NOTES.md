@@ -128,7 +128,7 @@ coat" and "the best coat", a second "the other one" stands.
   "remember it and go and search the winter coat" has him ask again and leave the rest.
 - Four steps or more are too much at once. He does nothing, drops any unfinished instruction, and keeps
   none of the line in mind. The transcript says that he had to ask.
-- If any word of the line was lost, every step counts as crackly.
+- If any word of the line was lost, he takes every step as he would a crackly line by itself.
 - To search, tidy or fix a thing in another room, he walks there first if he heard the room's name in
   that instruction or its earlier parts, even if he's guessing. A name in another step doesn't count,
   nor does one in an unfinished instruction that a whole one replaced. Without it, he says "Get me there

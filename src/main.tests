@@ -30,6 +30,8 @@ const other_what = "The other what, love?"
 const lost_me = "You've lost me. One thing at a time, love."
 const holding_back = "Right you are, I won't. So what DO you want me to do?"
 
+const readme: [u8] = embed "../README.md"
+
 // Few enough that the battery lasts, even if he makes tea every time.
 type Script = List<Order> where it.size <= 5
 
@@ -133,6 +135,19 @@ test "the printed transcript agrees with what was typed and with what was on the
     yours = speeches_in(page, "You").map(words => unmarked(words.join(" ")))
     expect his.size == yours.size + 1
     expect yours == if live.contains("He's got his passport") { typed[..yours.size] } else { typed }
+  })
+}
+
+test "the short call in README.md runs as shown" with scenarios {
+  section = readme.utf8_lossy().cut_text("### A short call").1?.cut_text("###").0
+    else panic("there's no such section")
+  [typed, entry, next_entry] = section.split_text("\n\n").filter(block => block.starts_with("    "))
+    else panic("it has the lines to type, and two entries")
+  expect section.contains("`tmp/main --seed 20`")
+
+  shown = "{entry}\n\n{next_entry}".lines().map(row => "{row.trim_prefix("    ")}").join("\n")
+  with_game(() => {
+    expect run_command("--seed 20", input: typed).stdout.contains(shown)
   })
 }
 
