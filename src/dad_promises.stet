@@ -276,7 +276,6 @@ proof fn rest_adds_up(turns: [Turn], at: Int, earlier: [Text], rest: [Text], ord
   spec turn = turns[at]
   prove rest == turn.said + turns[at + 1..].flat_map(next => next.said)
   spec later = rest[turn.said.size..]
-  prove later == turns[at + 1..].flat_map(next => next.said)
   if turn.mind.unfinished is some(start) {
     spec kept = words_asked_about(start, earlier)
     question_keeps_the_meaning(start, earlier, turn.said + later, order, turn.mind.room)

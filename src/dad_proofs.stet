@@ -40,6 +40,7 @@ proof fn answer_is_read_with_the_question(mind: Mind, start: Gist, gist: Gist, s
       meaning.could_complete(earlier + said, guess.order)
     }
   } by {
+    // The two gists together sum up all the words, so this is a guess at one longer line.
     meaning.gists_add_up(start, earlier, gist, said)
     guess_completes_the_words(mind, gist.after(start), earlier + said)
   }
